@@ -1,0 +1,103 @@
+// Works out the pouring order from the marks, as a person would: from the first pour onwards, and
+// only ever taking a gift once every other has been ruled out.
+import ./casting { Block, Casting, Gift }
+
+// A block that's known to hold this household's iron.
+pub data Mark { block: Block, household: Size }
+
+pub data Step {
+  gift: Gift,
+  filled: List<Block>,
+  // How many pours, counting this one, have to be tried before no other gift is left.
+  foresight: Size,
+  // The other gifts that agree with the marks here, and only get stuck later.
+  false_starts: List<Gift>,
+}
+
+// A pour agrees with the marks if it covers all of its own household's, and nobody else's.
+fn agrees(marks: [Mark], gift: Gift, filled: [Block]) -> Bool {
+  marks.all(mark => filled.has(mark.block) == (mark.household == gift.household))
+}
+
+// Whether this order pours every waiting gift once, and leaves the named household's iron, and no
+// other, in each marked block.
+pub spec fn fits(casting: Casting, marks: [Mark], order: [Gift]) -> Bool {
+  decreases order.size
+
+  gift = order.first() else return casting.waiting.is_empty()
+  if not casting.waiting.has(gift) { return false }
+  pour = casting.pour(gift)
+  (every mark in marks {
+    pour.filled.has(mark.block) == (mark.household == gift.household)
+  }) and fits(pour.after, marks, order[1..])
+}
+
+// Whether some run of this many pours, or of all that are left, starts with this gift and agrees
+// with the marks.
+fn holds_up(casting: Casting, marks: [Mark], gift: Gift, pours: Size) -> Bool {
+  require casting.waiting.has(gift)
+  claim if result { agrees(marks, gift, casting.pour(gift).filled) }
+  claim every order: List<Gift> {
+    if fits(casting, marks, order) and order[0] == gift { result }
+  }
+
+  pour = casting.pour(gift)
+  if not agrees(marks, gift, pour.filled) { return false }
+  if pours <= 1 or pour.after.waiting.is_empty() { return true }
+  for next in pour.after.waiting {
+    if holds_up(pour.after, marks, next, pours - 1) { return true }
+  }
+
+  false
+}
+
+// Finds the gift that has to be next, looking no further ahead than it takes.
+fn next_step(casting: Casting, marks: [Mark], max_foresight: Size) -> Step? {
+  claim if result is some(step) {
+    casting.waiting.has(step.gift)
+      and step.filled == casting.pour(step.gift).filled
+      and agrees(marks, step.gift, step.filled)
+      and 1 <= step.foresight <= max_foresight
+  }
+
+  claim every order: List<Gift> {
+    if result is some(step) and fits(casting, marks, order) { order.first() == step.gift }
+  }
+
+  starts = casting.waiting.filter(gift => holds_up(casting, marks, gift, 1))
+  for foresight in 1..=max_foresight {
+    if starts.filter(gift => holds_up(casting, marks, gift, foresight)) is [gift] {
+      false_starts = starts.filter(other => other != gift)
+      return Step { gift, filled: casting.pour(gift).filled, foresight, false_starts }
+    }
+  }
+
+  none
+}
+
+// Returns none if at some point it would take a guess, or more foresight than this.
+pub fn solve(casting: Casting, marks: [Mark], max_foresight: Size) -> List<Step>? {
+  // The order that it finds fits the marks, and no other does.
+  claim if result is some(steps) { fits(casting, marks, steps.map(step => step.gift)) }
+  claim every order: List<Gift> {
+    if result is some(steps) and fits(casting, marks, order) {
+      order == steps.map(step => step.gift)
+    }
+  }
+
+  if casting.waiting.is_empty() { return [] }
+  step = try next_step(casting, marks, max_foresight)
+  after = casting.pour(step.gift).after
+  rest = try solve(after, marks, max_foresight)
+  prove every order: List<Gift> {
+    if fits(casting, marks, order) { order == [step.gift] + rest.map(later => later.gift) }
+  } by {
+    if fits(casting, marks, order) {
+      prove order.first() == step.gift
+      prove fits(after, marks, order[1..])
+      prove order[1..] == rest.map(later => later.gift)
+    }
+  }
+
+  [step] + rest
+}

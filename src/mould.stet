@@ -1,0 +1,47 @@
+// The bell's profile, as a stack of centered rows of blocks.
+import random
+import ./casting { Block }
+
+// The width of each row, from the mouth up.
+pub type Mould { pub readonly widths: List<Size> }
+
+// A bell flares at the lip, rises through a long waist and rounds off at the shoulder.
+pub fn Mould.choose(edit rng: random.Rng) -> Mould {
+  waist = rng.between(5, 8)
+  var widths = List<Size>()
+  if rng.chance(0.7) { widths.push(waist + 6) }
+  widths.push(waist + 4)
+  widths.grow_by(rng.between(1, 2), waist + 2)
+  widths.grow_by(rng.between(3, 5), waist)
+  widths.push(waist - 2)
+  if waist >= 7 and rng.chance(0.5) { widths.push(waist - 4) }
+  Mould { widths }
+}
+
+pub fn Mould.rows(self) -> Size { @widths.size }
+
+pub fn Mould.columns(self) -> Size { @widths[0] }
+
+pub fn Mould.first_column(self, row: Size) -> Size { (@columns() - @widths[row]) / 2 }
+
+pub fn Mould.blocks(self) -> List<Block> {
+  var blocks = List<Block>()
+  for row, width in @widths {
+    for offset in 0..width {
+      blocks.push(Block { row, column: @first_column(row) + offset })
+    }
+  }
+
+  blocks
+}
+
+test "a mould is symmetrical, and each block rests on another" (seed: u64) {
+  var rng = random.new(seed)
+  mould = Mould.choose(edit rng)
+  blocks = mould.blocks()
+  expect Set.of(blocks).size == mould.widths.sum()
+  for block in blocks {
+    expect blocks.has(Block { ..block, column: mould.columns() - 1 - block.column })
+    expect block.row == 0 or blocks.has(Block { ..block, row: block.row - 1 })
+  }
+}

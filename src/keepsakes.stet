@@ -1,0 +1,35 @@
+// The things that a town might melt.
+
+pub type Theme = work | childhood | home | love | mischief
+
+// `blocks` is how much iron it has, and `memory` is a clause that follows its noun.
+pub table Keepsake | blocks: Size | theme: Theme | noun: Str     | description: Str               | memory: Str {
+  key              | 3            | :home        | "key"         | "the key to a house long gone" | "which outlasted its door"
+  horseshoe        | 3            | :love        | "horseshoe"   | "a wedding-day horseshoe"      | "which kept its luck for fifty years"
+  knocker          | 3            | :mischief    | "knocker"     | "a much-abused door knocker"   | "which every child in town has run from"
+  cot              | 4            | :childhood   | "cot"         | "an outgrown cot"              | "where five children learned to sleep"
+  skates           | 4            | :love        | "skates"      | "a pair of courting skates"    | "which crossed the river every night one winter"
+  shears           | 4            | :work        | "shears"      | "a tailor’s last shears"       | "which cut every wedding coat in town"
+  kettle           | 5            | :home        | "kettle"      | "a grandmother’s kettle"       | "which was on before you could knock"
+  hoop             | 5            | :childhood   | "hoop"        | "a grown daughter’s hoop"      | "which once rolled all the way to the sea"
+  pan              | 5            | :mischief    | "pan"         | "a pan with a famous dent"     | "which settled an argument for good"
+  lantern          | 6            | :love        | "lantern"     | "a lantern left in a window"   | "which burned until the boat came home"
+  weathercock      | 6            | :mischief    | "weathercock" | "a lying weathercock"          | "which never once told the truth"
+  sled             | 6            | :childhood   | "sled"        | "three brothers’ sled"         | "which never learned to stop"
+  anvil            | 7            | :work        | "anvil"       | "a late husband’s anvil"       | "which woke the street for forty years"
+  pot              | 7            | :home        | "soup pot"    | "a hard winter’s soup pot"     | "which fed the whole lane and asked no names"
+  helmet           | 7            | :mischief    | "helmet"      | "a deserter’s helmet"          | "which was happier growing leeks"
+  tub              | 8            | :childhood   | "bathtub"     | "a Saturday-night bathtub"     | "which sailed the world without leaving the kitchen"
+  wheel            | 8            | :work        | "wheel"       | "the milk cart’s wheel"        | "which squeaked before every sunrise"
+  gate             | 9            | :love        | "gate"        | "a garden gate"                | "where goodnight used to take an hour"
+  plow             | 9            | :work        | "plow"        | "a sold farm’s plow"           | "which knew every stone on the hill"
+  pump             | 10           | :mischief    | "pump"        | "the gossips’ yard pump"       | "which heard everything first"
+  bench            | 10           | :love        | "bench"       | "a bench made for two"         | "where the answer was finally yes"
+  stove            | 11           | :home        | "stove"       | "a cracked kitchen stove"      | "which had not gone out in a lifetime"
+  anchor           | 11           | :work        | "anchor"      | "the old ferry’s anchor"       | "which held through the great flood"
+  bedstead         | 12           | :home        | "bedstead"    | "four generations’ bedstead"   | "where they were all born"
+}
+
+test "the spec's two keepsakes are worth what it says" {
+  expect Keepsake.anvil.blocks == 7 and Keepsake.cot.blocks == 4
+}

@@ -1,0 +1,86 @@
+// Sets a puzzle: chooses a town and an order, and then rubs out every mark that isn't needed.
+import random
+import ./casting { Casting, Gift }
+import ./deduction { Mark, Step, fits, solve }
+import ./town { HouseholdCount, Town }
+
+// `foresight` is how many pours the hardest step makes you try, counting that step's own.
+pub table Grade | foresight: Size | households: HouseholdCount | max_marks: Size {
+  easy          | 1               | 6                          | 4
+  medium        | 2               | 8                          | 5
+  hard          | 3               | 10                         | 6
+}
+
+// With more false starts than this at one step, thinking ahead feels like trial and error.
+const max_false_starts = 3
+
+// A puzzle has to earn its grade more than once.
+const min_hardest_steps = 2
+
+pub type Puzzle {
+  pub readonly town: Town,
+  pub readonly grade: Grade,
+  pub readonly marks: List<Mark>,
+  pub readonly steps: List<Step>,
+  start: Casting,
+}
+  claim @start.empty == @town.mould.blocks() and @start.waiting == @town.gifts()
+
+  // The gifts fill the mould exactly.
+  claim @town.gifts().sum(gift => gift.size) == @town.mould.blocks().size
+
+  // The answer fits the marks, and no other order does.
+  claim fits(@start, @marks, @steps.map(step => step.gift))
+  claim every order: List<Gift> {
+    if fits(@start, @marks, order) { order == @steps.map(step => step.gift) }
+  }
+
+// Marks every block with the iron that settles there when the gifts go in this order.
+fn mark_everything(start: Casting, order: [Gift]) -> List<Mark> {
+  var casting = start, marks = List<Mark>()
+  for gift in order {
+    pour = casting.pour(gift)
+    for block in pour.filled { marks.push(Mark { block, household: gift.household }) }
+    casting = pour.after
+  }
+
+  marks
+}
+
+fn is_fair(start: Casting, marks: [Mark], grade: Grade) -> Bool {
+  steps = solve(start, marks, grade.foresight) else return false
+  steps.all(step => step.false_starts.size <= max_false_starts)
+}
+
+// Returns none if this town and order don't make a puzzle of the grade.
+fn attempt(edit rng: random.Rng, grade: Grade) -> Puzzle? {
+  claim if result is some(puzzle) { puzzle.grade == grade }
+
+  town = Town.choose(edit rng, grade.households)
+  start = Casting.start(town.mould.blocks(), town.gifts()) else panic("the gifts fill the mould")
+  var order = town.gifts()
+  rng.shuffle(edit order)
+  var marks = mark_everything(start, order)
+
+  // Two gifts may land in the same places whichever goes first, and then no marks are enough.
+  if not is_fair(start, marks, grade) { return none }
+  rng.shuffle(edit marks)
+  for at in reverse 0..marks.size {
+    mark = marks.remove(at)
+    if not is_fair(start, marks, grade) { marks.push(mark) }
+  }
+
+  steps = try solve(start, marks, grade.foresight)
+  if marks.size > grade.max_marks { return none }
+  if steps.count(step => step.foresight == grade.foresight) < min_hardest_steps { return none }
+  Puzzle { town, grade, marks, steps, start }
+}
+
+pub fn Puzzle.generate(seed: u64, grade: Grade) -> Puzzle {
+  claim result.grade == grade
+
+  var rng = random.stream(seed, Int(grade))
+  loop {
+    if attempt(edit rng, grade) is some(puzzle) { return puzzle }
+  }
+}

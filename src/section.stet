@@ -1,0 +1,49 @@
+// Draws the mould's cut face, which has the puzzle itself: blocks, spouts and marks.
+import markup
+import ./casting { Block }
+import ./deduction { Mark }
+import ./layout { Layout, mouth }
+import ./page { pencil, text }
+import ./town { Town }
+
+fn square(layout: Layout, block: Block, class: Str, fill: Str) -> Html {
+  (x, y) = layout.corner(block)
+  "<rect class='{class}' x='{x}' y='{y}' width='{layout.cell}' height='{layout.cell}' fill='{fill}'/>\n"
+}
+
+pub fn empty_blocks(layout: Layout) -> Html {
+  Html.join(layout.mould.blocks().map(block => square(layout, block, "block", "#fff")))
+}
+
+// Each mark has a letter as well as a color, so that a sheet can be printed in black and white.
+pub fn marked_blocks(layout: Layout, town: Town, marks: [Mark]) -> Html {
+  var svg: Html = ""
+  for mark in marks {
+    (x, y) = layout.corner(mark.block)
+    initial = town.households[mark.household].initial()
+    svg.add(square(layout, mark.block, "marked", pencil(mark.household).tint))
+    svg.add(text(x + layout.cell / 2, y + layout.cell / 2 + 7, "mark bold middle", initial))
+  }
+
+  svg
+}
+
+// A funnel for each household, with a channel down to the bell. Its letter is repeated under the
+// mouth, since that's where solving starts.
+pub fn spouts(layout: Layout, town: Town) -> Html {
+  var svg: Html = ""
+  for at, household in town.households {
+    (x, top, color) = (layout.column_middle(household.spout), layout.top, pencil(at))
+    svg.add("""
+      <path d="M{x - 3} {top} h6 V{layout.column_top(household.spout)} h-6z" fill="#e4e0d7" stroke="#b9b3a7" stroke-width=".7"/>
+      <path d="M{x - 15} {top} h30 l-4 17 l-8 9 h-6 l-8 -9z" fill="{color.tint}" stroke="{color.line}" stroke-width=".8"/>
+      <path d="M{x} {mouth + 12} l5 7 h-10z" fill="{color.line}"/>
+
+      """)
+
+    svg.add(text(x, top + 16, "spout bold middle", household.initial()))
+    svg.add(text(x, mouth + 32, "small middle", household.initial()))
+  }
+
+  svg
+}

@@ -1,0 +1,14 @@
+<style>
+text { font-family: "Times New Roman", "Liberation Serif", Times, serif; font-size: 16px; fill: #33302b }
+.middle { text-anchor: middle }
+.end { text-anchor: end }
+.bold { font-weight: bold }
+.italic { font-style: italic }
+.title { font-size: 38px }
+.large { font-size: 19px }
+.small { font-size: 13px }
+.quiet { fill: #6f6a61 }
+.mark { font-size: 22px }
+.block { stroke: #a9a397; stroke-width: 1 }
+.rule { stroke: #d5d0c6; stroke-width: 1; fill: none }
+</style>

@@ -8,9 +8,12 @@ import ./sheet
 data Options {
   seed: u64?,              // the puzzle's number, which is random if you leave it out
   grade: Grade = :medium,  // how far ahead you must think
-}
+  answer: Bool,            // print the answer sheet, in place of the puzzle
+} where not answer or seed is not none, "--answer needs the puzzle's --seed"
 
-Options is cli.Cli { seed as "-s --seed N", grade as "-g --grade" }
+Options is cli.Cli {
+  seed as "-s --seed N", grade as "-g --grade", answer as "-a --answer"
+}
 
 // A random seed is short enough to copy from the sheet.
 fn random_seed() -> u64 { u64(1 + Random.below(999_999)) }
@@ -18,7 +21,13 @@ fn random_seed() -> u64 { u64(1 + Random.below(999_999)) }
 fn run(options: Options) {
   seed = options.seed else random_seed()
   puzzle = Puzzle.generate(seed, options.grade)
-  io.write_stdout(sheet.puzzle_sheet(puzzle.town, puzzle.marks, puzzle.grade, seed))
+  svg = if options.answer {
+    sheet.answer_sheet(puzzle, seed)
+  } else {
+    sheet.puzzle_sheet(puzzle.town, puzzle.marks, puzzle.grade, seed)
+  }
+
+  io.write_stdout(svg)
 }
 
 fn main() -> u8 {

@@ -33,3 +33,11 @@ test "a wrong option is refused" with scenarios {
     expect refused.exit_code == 2 and refused.stdout == "" and refused.stderr != ""
   })
 }
+
+test "an answer is only printed for a puzzle that's named" with scenarios {
+  with_tool(() => {
+    expect run_command("--answer -g easy -s 7").stdout.contains("the answer to No. 7")
+    refused = run_command("--answer")
+    expect refused.exit_code == 2 and refused.stderr.contains("--answer needs the puzzle's --seed")
+  })
+}

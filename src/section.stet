@@ -1,7 +1,7 @@
 // Draws the mould's cut face, which has the puzzle itself: blocks, spouts and marks.
 import markup
 import ./casting { Block }
-import ./deduction { Mark }
+import ./deduction { Mark, Step }
 import ./layout { Layout, mouth }
 import ./page { pencil, text }
 import ./town { Town }
@@ -13,6 +13,43 @@ fn square(layout: Layout, block: Block, class: Str, fill: Str) -> Html {
 
 pub fn empty_blocks(layout: Layout) -> Html {
   Html.join(layout.mould.blocks().map(block => square(layout, block, "block", "#fff")))
+}
+
+// The sides of these blocks that aren't shared between two of them.
+fn border(layout: Layout, blocks: [Block]) -> Text {
+  corners = blocks.map(block => layout.corner(block))
+  cell = layout.cell
+  var path = ""
+  for (x, y) in corners {
+    if not corners.has((x, y - cell)) { path.add("M{x} {y}h{cell}") }
+    if not corners.has((x, y + cell)) { path.add("M{x} {y + cell}h{cell}") }
+    if not corners.has((x - cell, y)) { path.add("M{x} {y}v{cell}") }
+    if not corners.has((x + cell, y)) { path.add("M{x + cell} {y}v{cell}") }
+  }
+
+  path
+}
+
+// Shades in each gift, and rings the blocks that the puzzle marked.
+pub fn filled_blocks(layout: Layout, town: Town, marks: [Mark], steps: [Step]) -> Html {
+  var svg: Html = "", borders = ""
+  for step in steps {
+    household = step.gift.household
+    for block in step.filled {
+      (left, top) = layout.corner(block)
+      (x, y) = (left + layout.cell / 2, top + layout.cell / 2)
+      svg.add(square(layout, block, "iron", pencil(household).tint))
+      if marks.any(mark => mark.block == block) {
+        svg.add("<circle cx='{x}' cy='{y}' r='12' fill='#fff' stroke='#33302b'/>\n")
+      }
+
+      svg.add(text(x, y + 5, "owner middle", town.households[household].initial()))
+    }
+
+    borders.add(border(layout, step.filled))
+  }
+
+  "{svg}<path class='border' d='{borders}'/>\n"
 }
 
 // Each mark has a letter as well as a color, so that a sheet can be printed in black and white.

@@ -1,9 +1,9 @@
 // Lays out the printed sheets.
 import markup
-import ./deduction { Mark }
+import ./deduction { Mark, Step }
 import ./layout { Layout }
 import ./page { center, margin, page_width, pencil, text }
-import ./puzzle { Grade }
+import ./puzzle { Grade, Puzzle }
 import ./section
 import ./town { Household, Town }
 
@@ -87,4 +87,49 @@ pub fn puzzle_sheet(town: Town, marks: [Mark], grade: Grade, seed: u64) -> Text 
   svg.add(roster(town))
   svg.add(order_boxes(town.households.size))
   page.document("{title}, No. {seed}", svg)
+}
+
+// Says why no other gift could have gone at this step.
+fn reason(town: Town, step: Step) -> Text {
+  initials = step.false_starts.map(gift => town.households[gift.household].initial())
+  last = initials.last() else return "No other gift fits the marks here."
+  others = initials[..initials.size - 1].join(", ")
+  rivals = if others.is_empty() { "{last} fits" } else { "{others} and {last} fit" }
+  dead_end = match step.foresight {
+    2 => "then nobody can follow"
+    3 => "at most one more pour can follow"
+    else => panic("a false start takes two or three pours to rule out")
+  }
+
+  "{rivals} here too, but {dead_end}."
+}
+
+fn pouring_order(town: Town, steps: [Step]) -> Html {
+  var svg: Html = ""
+  for turn, step in steps {
+    y = 842 + (10 - steps.size) * 8 + turn * 31
+    household = town.households[step.gift.household]
+    why = if turn + 1 == steps.size { "The last gift fills the mould." } else { reason(town, step) }
+    lines = [
+      text(margin + 18, y + 18, "quiet end", "{turn + 1}"),
+      badge(margin + 28, y, step.gift.household, household),
+      text(margin + 64, y + 18, "bold", household.surname),
+      text(margin + 164, y + 18, "italic", household.keepsake.description),
+      text(center + 4, y + 18, "quiet", why),
+    ]
+
+    svg.add("<g class='turn'>\n{Html.join(lines)}</g>\n")
+  }
+
+  svg
+}
+
+pub fn answer_sheet(solved: Puzzle, seed: u64) -> Text {
+  town = solved.town
+  layout = Layout(town.mould)
+  var svg = heading("The answer for {town.name}", solved.grade, seed)
+  svg.add(section.spouts(layout, town))
+  svg.add(section.filled_blocks(layout, town, solved.marks, solved.steps))
+  svg.add(pouring_order(town, solved.steps))
+  page.document("{title}: the answer to No. {seed}", svg)
 }

@@ -10,5 +10,8 @@ text { font-family: "Times New Roman", "Liberation Serif", Times, serif; font-si
 .quiet { fill: #6f6a61 }
 .mark { font-size: 22px }
 .block { stroke: #a9a397; stroke-width: 1 }
+.marked { stroke: #57524a; stroke-width: 1.2 }
+.iron { stroke: #fff; stroke-opacity: .5; stroke-width: 1 }
+.border { stroke: #57524a; stroke-width: 1.6; stroke-linecap: round; fill: none }
 .rule { stroke: #d5d0c6; stroke-width: 1; fill: none }
 </style>

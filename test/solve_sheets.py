@@ -1,0 +1,102 @@
+#!/usr/bin/env python3
+"""Solves printed puzzles from nothing but the picture, and compares each with its answer sheet.
+
+It takes the number of seeds to try for each grade.
+"""
+import os
+import re
+import subprocess
+import sys
+import xml.etree.ElementTree as tree
+
+FORESIGHT = {"easy": 1, "medium": 2, "hard": 3}
+
+
+def sheet(*arguments):
+    return tree.fromstring(subprocess.check_output([os.environ["PROGRAM"], *arguments]))
+
+
+def having(svg, name):
+    return [node for node in svg.iter() if name in node.get("class", "").split()]
+
+
+def words(group):
+    return [node.text for node in group.iter() if node.tag.endswith("}text")]
+
+
+def middle(rect):
+    half = int(rect.get("width")) // 2
+    return int(rect.get("x")) + half, int(rect.get("y")) + half
+
+
+def letters(svg, name, blocks):
+    """Maps each block to the letter of this class that's written in it."""
+    def block_under(text):
+        x, y = int(text.get("x")), int(text.get("y"))
+        return min(blocks, key=lambda block: abs(block[0] - x) + abs(block[1] - y))
+
+    return {block_under(text): text.text for text in having(svg, name)}
+
+
+def pour(blocks, owners, letter, spout, size):
+    owners = dict(owners)
+    for _ in range(size):
+        empty = [block for block in blocks if block not in owners]
+        floor = max(y for _, y in empty)
+        x = min((abs(x - spout), x) for x, y in empty if y == floor)[1]
+        owners[x, floor] = letter
+    return owners
+
+
+def beginnings(blocks, gifts, marks, order="", owners={}):
+    """Yields every order, finished or not, that contradicts no mark, with what it has filled."""
+    yield order, owners
+    for letter in gifts.keys() - set(order):
+        after = pour(blocks, owners, letter, *gifts[letter])
+        if all((after.get(block) == letter) == (mark == letter) for block, mark in marks.items()):
+            yield from beginnings(blocks, gifts, marks, order + letter, after)
+
+
+def check_reason(reason, done, poured, tried):
+    """Checks what the answer sheet says of the wrong turns that could follow the order `done`."""
+    wrong = [order[len(done):] for order in tried if order.startswith(done) and order != done]
+    wrong = [trail for trail in wrong if trail[0] != poured]
+    assert set(re.findall(r"\b[A-J]\b", reason)) == {trail[0] for trail in wrong}
+    longest = max(map(len, wrong), default=0)
+    assert re.search(["No other gift|The last gift", "nobody can", "one more pour"][longest], reason)
+    return longest + 1
+
+
+def check(seed, grade):
+    options = ["--seed", str(seed), "--grade", grade]
+    puzzle, answer = sheet(*options), sheet(*options, "--answer")
+    blocks = [middle(rect) for rect in having(puzzle, "block")]
+    marks = letters(puzzle, "mark", blocks)
+    spouts = {text.text: int(text.get("x")) for text in having(puzzle, "spout")}
+    roster = {entry[0]: entry for entry in map(words, having(puzzle, "household"))}
+    gifts = {letter: (spouts[letter], int(entry[3].split()[0])) for letter, entry in roster.items()}
+    assert sum(size for _, size in gifts.values()) == len(set(blocks))
+    assert set(spouts.values()) <= {x for x, _ in blocks}
+    assert len(having(puzzle, "box")) == len(gifts)
+    assert len(having(puzzle, "marked")) == len(marks) and not having(puzzle, "iron")
+
+    tried = dict(beginnings(blocks, gifts, marks))
+    [order] = [order for order in tried if len(order) == len(gifts)]
+    turns = [words(turn) for turn in having(answer, "turn")]
+    assert [turn[1:4] for turn in turns] == [roster[letter][:3] for letter in order]
+    owners = tried[order]
+    assert letters(answer, "owner", blocks) == owners
+
+    colors = {words(group)[0]: group[0].get("fill") for group in having(puzzle, "household")}
+    assert len(set(colors.values())) == len(gifts)
+    for rect in having(puzzle, "marked") + having(answer, "iron"):
+        assert rect.get("fill") == colors[owners[middle(rect)]]
+
+    needs = [check_reason(turn[4], order[:at], order[at], tried) for at, turn in enumerate(turns)]
+    assert max(needs) == FORESIGHT[grade] and needs.count(max(needs)) >= 2
+
+
+for grade in FORESIGHT:
+    for seed in range(100, 100 + (int(sys.argv[1]) if sys.argv[1:] else 20)):
+        print(grade, seed)
+        check(seed, grade)

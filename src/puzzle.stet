@@ -2,6 +2,7 @@
 import random
 import ./casting { Casting, Gift }
 import ./deduction { Mark, Step, fits, solve }
+import ./neighbors { Neighbors, lie_side_by_side }
 import ./town { HouseholdCount, Town }
 
 // `foresight` is how many pours the hardest step makes you try, counting that step's own.
@@ -22,6 +23,7 @@ pub type Puzzle {
   pub readonly grade: Grade,
   pub readonly marks: List<Mark>,
   pub readonly steps: List<Step>,
+  pub readonly pair: Neighbors,
   start: Casting,
 }
   claim @start.empty == @town.mould.blocks() and @start.waiting == @town.gifts()
@@ -34,6 +36,9 @@ pub type Puzzle {
   claim every order: List<Gift> {
     if fits(@start, @marks, order) { order == @steps.map(step => step.gift) }
   }
+
+  // The two gifts that the answer sheet tells of do touch.
+  claim lie_side_by_side(@steps, @pair)
 
 // Marks every block with the iron that settles there when the gifts go in this order.
 fn mark_everything(start: Casting, order: [Gift]) -> List<Mark> {
@@ -73,7 +78,7 @@ fn attempt(edit rng: random.Rng, grade: Grade) -> Puzzle? {
   steps = try solve(start, marks, grade.foresight)
   if marks.size > grade.max_marks { return none }
   if steps.count(step => step.foresight == grade.foresight) < min_hardest_steps { return none }
-  Puzzle { town, grade, marks, steps, start }
+  Puzzle { town, grade, marks, steps, pair: try neighbors.closest(steps), start }
 }
 
 pub fn Puzzle.generate(seed: u64, grade: Grade) -> Puzzle {

@@ -2,6 +2,7 @@
 import markup
 import ./deduction { Mark, Step }
 import ./layout { Layout }
+import ./neighbors
 import ./page { center, margin, page_width, pencil, text }
 import ./puzzle { Grade, Puzzle }
 import ./section
@@ -124,12 +125,24 @@ fn pouring_order(town: Town, steps: [Step]) -> Html {
   svg
 }
 
+fn story(solved: Puzzle) -> Html {
+  left = solved.town.households[solved.steps[solved.pair.left].gift.household]
+  right = solved.town.households[solved.steps[solved.pair.right].gift.household]
+  var svg: Html = ""
+  for at, line in neighbors.story(left, right) {
+    svg.add(text(center, 762 + at * 25, "story large italic middle", line))
+  }
+
+  svg
+}
+
 pub fn answer_sheet(solved: Puzzle, seed: u64) -> Text {
   town = solved.town
   layout = Layout(town.mould)
   var svg = heading("The answer for {town.name}", solved.grade, seed)
   svg.add(section.spouts(layout, town))
   svg.add(section.filled_blocks(layout, town, solved.marks, solved.steps))
+  svg.add(story(solved))
   svg.add(pouring_order(town, solved.steps))
   page.document("{title}: the answer to No. {seed}", svg)
 }

@@ -92,6 +92,12 @@ def check(seed, grade):
     for rect in having(puzzle, "marked") + having(answer, "iron"):
         assert rect.get("fill") == colors[owners[middle(rect)]]
 
+    story = " ".join(text.text for text in having(answer, "story"))
+    left, right = re.match(r"The (.).* beside the ([A-J])", story).groups()
+    cell = int(having(puzzle, "block")[0].get("width"))
+    assert left != right and roster[left][1] in story and roster[right][1] in story
+    assert any(owners[x, y] == left and owners.get((x + cell, y)) == right for x, y in blocks)
+
     needs = [check_reason(turn[4], order[:at], order[at], tried) for at, turn in enumerate(turns)]
     assert max(needs) == FORESIGHT[grade] and needs.count(max(needs)) >= 2
 

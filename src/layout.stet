@@ -8,9 +8,9 @@ pub const mouth = 636
 pub const foot = mouth + 40
 
 const max_bell_width = 480
-const max_bell_height = 384
+const max_bell_height = 374
 const max_block_size = 52
-const crown_height = 78
+const crown_height = 96
 
 // `cell` is a block's size. The other three are edges of the mould's cut face.
 pub data Layout { mould: Mould, cell: Int, left: Int, right: Int, top: Int }

@@ -2,8 +2,11 @@
 import random
 import ./casting { Block }
 
-// The width of each row, from the mouth up.
-pub type Mould { pub readonly widths: List<Size> }
+pub type Mould {
+  pub readonly widths: List<Size>,  // from the mouth up
+  pub readonly waist_start: Size,   // the first row of the straight part
+  pub readonly waist_end: Size,     // the first row above it
+}
 
 // A bell flares at the lip, rises through a long waist and rounds off at the shoulder.
 pub fn Mould.choose(edit rng: random.Rng) -> Mould {
@@ -12,10 +15,12 @@ pub fn Mould.choose(edit rng: random.Rng) -> Mould {
   if rng.chance(0.7) { widths.push(waist + 6) }
   widths.push(waist + 4)
   widths.grow_by(rng.between(1, 2), waist + 2)
+  waist_start = widths.size
   widths.grow_by(rng.between(3, 5), waist)
+  waist_end = widths.size
   widths.push(waist - 2)
   if waist >= 7 and rng.chance(0.5) { widths.push(waist - 4) }
-  Mould { widths }
+  Mould { widths, waist_start, waist_end }
 }
 
 pub fn Mould.rows(self) -> Size { @widths.size }

@@ -22,7 +22,7 @@ pub table Pencil | label: Str    | tint: Str | line: Str {
 
 pub fn pencil(household: Size) -> Pencil { Pencil.all[household] }
 
-const style: Html = embed "style.svg"
+const style: Html = embed "art/style.svg"
 
 pub fn document(title: Str, content: Html) -> Text {
   svg: Html = """
@@ -36,7 +36,7 @@ pub fn document(title: Str, content: Html) -> Text {
   svg.xml()
 }
 
-// One line of text. `class` names its styles in style.svg.
+// One line of text. `class` names its styles in art/style.svg.
 pub fn text(x: Int, y: Int, class: Str, words: Str) -> Html {
   "<text class='{class}' x='{x}' y='{y}'>{words}</text>\n"
 }

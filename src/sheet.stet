@@ -1,5 +1,6 @@
 // Lays out the printed sheets.
 import markup
+import ./card
 import ./deduction { Mark, Step }
 import ./layout { Layout }
 import ./neighbors
@@ -78,9 +79,12 @@ fn order_boxes(count: Size) -> Html {
 pub fn puzzle_sheet(town: Town, marks: [Mark], grade: Grade, seed: u64) -> Text {
   layout = Layout(town.mould)
   var svg = heading("The bell of {town.name}", grade, seed)
+  svg.add(card.setting())
+  svg.add(card.mould(layout))
   svg.add(section.spouts(layout, town))
   svg.add(section.empty_blocks(layout))
   svg.add(section.marked_blocks(layout, town, marks))
+  svg.add(card.shade_on_blocks(layout))
   for at, line in rules { svg.add(text(center, 754 + at * 20, "middle", line)) }
   hint =
     "Start at the bottom. A gift must cover all its own letters and nobody else’s. {advice(grade)}"
@@ -95,14 +99,14 @@ fn reason(town: Town, step: Step) -> Text {
   initials = step.false_starts.map(gift => town.households[gift.household].initial())
   last = initials.last() else return "No other gift fits the marks here."
   others = initials[..initials.size - 1].join(", ")
-  rivals = if others.is_empty() { "{last} fits" } else { "{others} and {last} fit" }
+  rivals = if others.is_empty() { "{last} also fits" } else { "{others} and {last} also fit" }
   dead_end = match step.foresight {
     2 => "then nobody can follow"
-    3 => "at most one more pour can follow"
+    3 => "at most one more can follow"
     else => panic("a false start takes two or three pours to rule out")
   }
 
-  "{rivals} here too, but {dead_end}."
+  "{rivals}, but {dead_end}."
 }
 
 fn pouring_order(town: Town, steps: [Step]) -> Html {
@@ -140,6 +144,8 @@ pub fn answer_sheet(solved: Puzzle, seed: u64) -> Text {
   town = solved.town
   layout = Layout(town.mould)
   var svg = heading("The answer for {town.name}", solved.grade, seed)
+  svg.add(card.setting())
+  svg.add(card.mould(layout))
   svg.add(section.spouts(layout, town))
   svg.add(section.filled_blocks(layout, town, solved.marks, solved.steps))
   svg.add(story(solved))

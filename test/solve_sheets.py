@@ -63,7 +63,7 @@ def check_reason(reason, done, poured, tried):
     wrong = [trail for trail in wrong if trail[0] != poured]
     assert set(re.findall(r"\b[A-J]\b", reason)) == {trail[0] for trail in wrong}
     longest = max(map(len, wrong), default=0)
-    assert re.search(["No other gift|The last gift", "nobody can", "one more pour"][longest], reason)
+    assert re.search(["No other gift|The last gift", "nobody can", "one more can"][longest], reason)
     return longest + 1
 
 

@@ -13,5 +13,10 @@ text { font-family: "Times New Roman", "Liberation Serif", Times, serif; font-si
 .marked { stroke: #57524a; stroke-width: 1.2 }
 .iron { stroke: #fff; stroke-opacity: .5; stroke-width: 1 }
 .border { stroke: #57524a; stroke-width: 1.6; stroke-linecap: round; fill: none }
+.card { fill: #fff; stroke: #bdb7ab; stroke-width: .7; stroke-linejoin: round }
+.shaded { fill: #dcd8ce }
+.hollow { fill: #eae6dd; stroke: #a9a397 }
+.score { stroke: #bdb7ab; stroke-width: .6; fill: none }
+.shadow { fill: #4d4434; fill-opacity: .28 }
 .rule { stroke: #d5d0c6; stroke-width: 1; fill: none }
 </style>

@@ -41,3 +41,11 @@ test "an answer is only printed for a puzzle that's named" with scenarios {
     expect refused.exit_code == 2 and refused.stderr.contains("--answer needs the puzzle's --seed")
   })
 }
+
+test "keepsakes wait at the spouts and in the roster, and are gone from the answer" with scenarios {
+  with_tool(() => {
+    (waiting, poured) = (run_command("-g easy -s 7").stdout, run_command("-g easy -s 7 -a").stdout)
+    expect waiting.count("class=\"coat\"") == 6 and waiting.count("class='icon'") == 12
+    expect poured.count("class=\"coat\"") == 6 and poured.count("class='icon'") == 0
+  })
+}

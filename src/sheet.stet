@@ -2,6 +2,8 @@
 import markup
 import ./card
 import ./deduction { Mark, Step }
+import ./figures
+import ./icons
 import ./layout { Layout }
 import ./neighbors
 import ./page { center, margin, page_width, pencil, text }
@@ -40,8 +42,9 @@ fn badge(x: Int, y: Int, at: Size, household: Household) -> Html {
 fn roster_entry(x: Int, y: Int, width: Int, at: Size, household: Household) -> Html {
   lines = [
     badge(x, y + 7, at, household),
-    text(x + 38, y + 17, "bold", household.surname),
-    text(x + 38, y + 33, "italic", household.keepsake.description),
+    icons.icon(household.keepsake, x + 36, y + 5, 1.2),
+    text(x + 76, y + 17, "bold", household.surname),
+    text(x + 76, y + 33, "italic", household.keepsake.description),
     text(x + width, y + 17, "bold end", "{household.keepsake.blocks} blocks"),
     text(x + width, y + 33, "small quiet end", pencil(at).label),
   ]
@@ -82,6 +85,7 @@ pub fn puzzle_sheet(town: Town, marks: [Mark], grade: Grade, seed: u64) -> Text 
   svg.add(card.setting())
   svg.add(card.mould(layout))
   svg.add(section.spouts(layout, town))
+  svg.add(figures.at_spouts(layout, town, :waiting))
   svg.add(section.empty_blocks(layout))
   svg.add(section.marked_blocks(layout, town, marks))
   svg.add(card.shade_on_blocks(layout))
@@ -147,6 +151,7 @@ pub fn answer_sheet(solved: Puzzle, seed: u64) -> Text {
   svg.add(card.setting())
   svg.add(card.mould(layout))
   svg.add(section.spouts(layout, town))
+  svg.add(figures.at_spouts(layout, town, :cheering))
   svg.add(section.filled_blocks(layout, town, solved.marks, solved.steps))
   svg.add(story(solved))
   svg.add(pouring_order(town, solved.steps))

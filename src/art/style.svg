@@ -18,5 +18,9 @@ text { font-family: "Times New Roman", "Liberation Serif", Times, serif; font-si
 .hollow { fill: #eae6dd; stroke: #a9a397 }
 .score { stroke: #bdb7ab; stroke-width: .6; fill: none }
 .shadow { fill: #4d4434; fill-opacity: .28 }
+.figure { fill: #fff }
+.figure, .coat { stroke: #7d776c; stroke-width: .6; stroke-linejoin: round }
+.arms { stroke: #7d776c; stroke-width: 1.5; stroke-linecap: round; fill: none }
+.icon { fill: #d6d4d0; stroke: #57524a; stroke-width: .9; stroke-linejoin: round; stroke-linecap: round }
 .rule { stroke: #d5d0c6; stroke-width: 1; fill: none }
 </style>

@@ -10,8 +10,12 @@ const depth_y = 24
 
 const shadows: Html = embed "art/shadows.svg"
 const base_board: Html = embed "art/base_board.svg"
+const town: Html = embed "art/town.svg"
 
-pub fn setting() -> Html { "{shadows}{base_board}" }
+// This goes in the cathedral's belfry, which is empty until the puzzle is solved.
+pub const hung_bell: Html = embed "art/hung_bell.svg"
+
+pub fn setting() -> Html { "{shadows}{base_board}{town}" }
 
 // The mould is built of sheets of card, whose edges show on its side.
 fn slab(layout: Layout) -> Html {
@@ -42,6 +46,22 @@ fn peg_holes(layout: Layout) -> Html {
   svg
 }
 
+// How the households got up there.
+fn ladder(layout: Layout) -> Html {
+  (x, top, bottom) = (layout.right + 6, layout.top - 24, foot + 6)
+  lean = 26
+  var path = "M{x} {top}L{x + lean} {bottom}M{x + 13} {top - 9}L{x + 13 + lean} {bottom - 9}"
+  for y in top + 10..bottom - 4 by 13 {
+    path.add("M{x + lean * (y - top) / (bottom - top)} {y}l13 -9")
+  }
+
+  """
+    <path d="{path}" fill="none" stroke="#a9a397" stroke-width="3.4"/>
+    <path d="{path}" fill="none" stroke="#fff" stroke-width="2.2"/>
+
+    """
+}
+
 // The shade that the edge of a hollow throws into it.
 fn recess(outline: Str) -> Html { "<path d='{outline}' filter='url(#recess)'/>\n" }
 
@@ -59,7 +79,7 @@ fn hollow(layout: Layout) -> Html {
 
 // Everything that goes behind the spouts and the blocks.
 pub fn mould(layout: Layout) -> Html {
-  Html.join([slab(layout), peg_holes(layout), hollow(layout)])
+  Html.join([slab(layout), ladder(layout), peg_holes(layout), hollow(layout)])
 }
 
 // This goes over the empty blocks, to sink them into the card.

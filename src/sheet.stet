@@ -149,6 +149,7 @@ pub fn answer_sheet(solved: Puzzle, seed: u64) -> Text {
   layout = Layout(town.mould)
   var svg = heading("The answer for {town.name}", solved.grade, seed)
   svg.add(card.setting())
+  svg.add(card.hung_bell)
   svg.add(card.mould(layout))
   svg.add(section.spouts(layout, town))
   svg.add(figures.at_spouts(layout, town, :cheering))

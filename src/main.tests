@@ -1,5 +1,5 @@
 // These tests run the real main on a simulated machine.
-import server/scenarios { run_command }
+import server/scenarios { CommandResult, read_file, run_command, write_file }
 
 fn with_tool(scene: fn()) { scenarios.run(main, autostart: false, scene) }
 
@@ -47,5 +47,24 @@ test "keepsakes wait at the spouts and in the roster, and are gone from the answ
     (waiting, poured) = (run_command("-g easy -s 7").stdout, run_command("-g easy -s 7 -a").stdout)
     expect waiting.count("class=\"coat\"") == 6 and waiting.count("class='icon'") == 12
     expect poured.count("class=\"coat\"") == 6 and poured.count("class='icon'") == 0
+  })
+}
+
+test "--out saves the same two sheets that would be printed" with scenarios {
+  with_tool(() => {
+    expect run_command("-g easy -s 7 --out sheets")
+      == CommandResult { stdout: "easy-7-puzzle.svg\neasy-7-answer.svg\n" }
+    expect read_file("sheets/easy-7-puzzle.svg") == run_command("-g easy -s 7").stdout
+    expect read_file("sheets/easy-7-answer.svg") == run_command("-g easy -s 7 -a").stdout
+    expect run_command("-s 7 -a --out sheets").exit_code == 2
+  })
+}
+
+test "a folder that can't be made is reported" with scenarios {
+  with_tool(() => {
+    write_file("taken", "a file")
+    failed = run_command("-g easy --out taken")
+    expect failed.exit_code == 1 and failed.stdout == "" and failed.stderr.contains("taken")
+    expect read_file("taken") == "a file"
   })
 }

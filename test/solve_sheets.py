@@ -12,8 +12,10 @@ import xml.etree.ElementTree as tree
 FORESIGHT = {"easy": 1, "medium": 2, "hard": 3}
 
 
-def sheet(*arguments):
-    return tree.fromstring(subprocess.check_output([os.environ["PROGRAM"], *arguments]))
+def sheets(seed, grade):
+    command = [os.environ["PROGRAM"], "--seed", str(seed), "--grade", grade, "--out", "sheets"]
+    names = subprocess.check_output(command, text=True).split()
+    return [tree.parse(f"sheets/{name}").getroot() for name in names]
 
 
 def having(svg, name):
@@ -68,8 +70,7 @@ def check_reason(reason, done, poured, tried):
 
 
 def check(seed, grade):
-    options = ["--seed", str(seed), "--grade", grade]
-    puzzle, answer = sheet(*options), sheet(*options, "--answer")
+    puzzle, answer = sheets(seed, grade)
     blocks = [middle(rect) for rect in having(puzzle, "block")]
     marks = letters(puzzle, "mark", blocks)
     spouts = {text.text: int(text.get("x")) for text in having(puzzle, "spout")}

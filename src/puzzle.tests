@@ -29,3 +29,17 @@ test "a seed always gives the same puzzle, and the next seed gives another" {
   expect Puzzle.generate(7, :easy) == Puzzle.generate(7, :easy)
   expect Puzzle.generate(7, :easy).town != Puzzle.generate(8, :easy).town
 }
+
+// People keep printed sheets, and ask for their answers later. If this fails, those are now wrong.
+test "puzzle 1 of each grade is the one that has always been printed" {
+  set_time_limit(120s)
+  (grade, expected) = each(
+    (Grade.easy, "Bellamy Ashby Eastwick Dove Fenn Crane"),
+    (Grade.medium, "Dewhurst Garland Hobday Crane Farrow Birch Ellery Alder"),
+    (Grade.hard, "Honeywell Cobb Applegate Garland Dimmock Budd Juniper Ives Fuller Eccles"),
+  )
+
+  puzzle = Puzzle.generate(1, grade)
+  surnames = puzzle.steps.map(step => puzzle.town.households[step.gift.household].surname)
+  expect surnames.join(" ") == expected
+}

@@ -1,4 +1,6 @@
 <style>
+@page { margin: 0 }
+@media print { svg { width: 100%; height: 100% } }
 text { font-family: "Times New Roman", "Liberation Serif", Times, serif; font-size: 16px; fill: #33302b }
 .middle { text-anchor: middle }
 .end { text-anchor: end }

@@ -13,3 +13,16 @@
 5. The puzzle sheet shows all that I need, and gives away nothing but the marks.
 6. The two gifts that the answer sheet says lie side by side really do.
 7. The same seed and grade give the same puzzle, so I can print its answer later.
+
+## Other rules
+- Iron runs freely past iron that's already there, so a gift may end up in separate pieces.
+- Each spout is over one column, and no two share one. Initials run A, B, C from the left.
+- A keepsake is worth the same number of blocks on every sheet, from 3 to 12.
+- At most three wrong gifts fit the marks at any one step.
+- "Side by side" means next to each other in a row. Of those pairs, the line tells of the one with the
+  longest border, and names the left one first.
+- A seed is from 0 to 2^64 - 1, and a random one is from 1 to 999,999.
+- `--answer` needs `--seed`, and can't be used with `--out`.
+- `--out` makes its folder, saves GRADE-SEED-puzzle.svg and GRADE-SEED-answer.svg over any files with
+  those names, and prints the names.
+- The exit code is 2 for a wrong option, and 1 if a sheet can't be written.

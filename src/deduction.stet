@@ -89,14 +89,12 @@ pub fn solve(casting: Casting, marks: [Mark], max_foresight: Size) -> List<Step>
   step = try next_step(casting, marks, max_foresight)
   after = casting.pour(step.gift).after
   rest = try solve(after, marks, max_foresight)
+
+  // Any order that fits starts with this step, and its remainder fits what's left.
   prove every order: List<Gift> {
     if fits(casting, marks, order) { order == [step.gift] + rest.map(later => later.gift) }
   } by {
-    if fits(casting, marks, order) {
-      prove order.first() == step.gift
-      prove fits(after, marks, order[1..])
-      prove order[1..] == rest.map(later => later.gift)
-    }
+    if fits(casting, marks, order) { prove fits(after, marks, order[1..]) }
   }
 
   [step] + rest

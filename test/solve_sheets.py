@@ -3,41 +3,12 @@
 
 It takes the number of seeds to try for each grade.
 """
-import os
 import re
-import subprocess
 import sys
-import xml.etree.ElementTree as tree
+
+from sheets import Puzzle, having, letters, middle, sheets, words
 
 FORESIGHT = {"easy": 1, "medium": 2, "hard": 3}
-
-
-def sheets(seed, grade):
-    command = [os.environ["PROGRAM"], "--seed", str(seed), "--grade", grade, "--out", "sheets"]
-    names = subprocess.check_output(command, text=True).split()
-    return [tree.parse(f"sheets/{name}").getroot() for name in names]
-
-
-def having(svg, name):
-    return [node for node in svg.iter() if name in node.get("class", "").split()]
-
-
-def words(group):
-    return [node.text for node in group.iter() if node.tag.endswith("}text")]
-
-
-def middle(rect):
-    half = int(rect.get("width")) // 2
-    return int(rect.get("x")) + half, int(rect.get("y")) + half
-
-
-def letters(svg, name, blocks):
-    """Maps each block to the letter of this class that's written in it."""
-    def block_under(text):
-        x, y = int(text.get("x")), int(text.get("y"))
-        return min(blocks, key=lambda block: abs(block[0] - x) + abs(block[1] - y))
-
-    return {block_under(text): text.text for text in having(svg, name)}
 
 
 def pour(blocks, owners, letter, spout, size):
@@ -71,11 +42,8 @@ def check_reason(reason, done, poured, tried):
 
 def check(seed, grade):
     puzzle, answer = sheets(seed, grade)
-    blocks = [middle(rect) for rect in having(puzzle, "block")]
-    marks = letters(puzzle, "mark", blocks)
-    spouts = {text.text: int(text.get("x")) for text in having(puzzle, "spout")}
-    roster = {entry[0]: entry for entry in map(words, having(puzzle, "household"))}
-    gifts = {letter: (spouts[letter], int(entry[3].split()[0])) for letter, entry in roster.items()}
+    read = Puzzle(puzzle)
+    blocks, marks, spouts, roster, gifts = read.blocks, read.marks, read.spouts, read.roster, read.gifts
     assert sum(size for _, size in gifts.values()) == len(set(blocks))
     assert set(spouts.values()) <= {x for x, _ in blocks}
     assert len(having(puzzle, "box")) == len(gifts)

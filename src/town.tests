@@ -1,0 +1,25 @@
+import crc
+
+// A change to a rare name or keepsake may miss the pinned puzzles, and still change printed ones.
+test "seeds give the towns that they always have, and these use every name and keepsake" {
+  var checksum: u32 = 0, seen = Set<Text>()
+  for seed in 0..200 {
+    var rng = random.new(u64(seed))
+    town = Town.choose(edit rng, 10)
+    var line = "{town.name} {town.mould.widths}"
+    seen.add(town.name)
+    for each in town.households {
+      line.add(" {each.surname} {each.spout} {each.keepsake.description} {each.keepsake.blocks}")
+      seen.add(each.surname)
+      seen.add(each.keepsake.description)
+    }
+
+    checksum = crc.crc32(checksum, line)
+  }
+
+  expect surnames.all(names => names.all(name => seen.has(name)))
+  expect Keepsake.all.all(keepsake => seen.has(keepsake.description))
+  expect town_starts.all(start => town_ends.any(end => seen.has(start + end)))
+  expect town_ends.all(end => town_starts.any(start => seen.has(start + end)))
+  expect checksum == 3654791555
+}

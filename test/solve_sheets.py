@@ -8,7 +8,32 @@ import sys
 
 from sheets import Puzzle, having, letters, middle, sheets, words
 
-FORESIGHT = {"easy": 1, "medium": 2, "hard": 3}
+TITLE = "Whose Iron Went Where"
+
+# `pour` and `beginnings` do what these words say. If their meaning changes, so must those.
+RULES = (
+    "The households pour one at a time, each its whole gift. Iron fills the lowest empty blocks, "
+    "nearest its own spout first, going left when it’s a tie. It runs freely past iron that is "
+    "already there. A lettered block shows whose iron settled in it. Only one order fits: work out "
+    "who poured when, and shade in each gift as you go. "
+    "Start at the bottom. A gift must cover all its own letters and nobody else’s."
+)
+
+# A sheet's advice, by how many pours its hardest step turns out to need.
+ADVICE = {
+    1: "Only one will fit each time.",
+    2: "If several fit, think two pours ahead.",
+    3: "If several fit, think up to three pours ahead.",
+}
+
+# Each grade's foresight, households and most marks, as README.md gives them.
+GRADES = {"easy": (1, 6, 4), "medium": (2, 8, 5), "hard": (3, 10, 6)}
+
+PENCILS = {
+    "#ee8f88": "red", "#b4def2": "light blue", "#f8e484": "yellow", "#c2a3dc": "purple",
+    "#c6e49c": "light green", "#f9bc7a": "orange", "#8ba6e0": "dark blue", "#f9cbe0": "pink",
+    "#7dbd9c": "dark green", "#c4a184": "brown",
+}
 
 
 def pour(blocks, owners, letter, spout, size):
@@ -40,38 +65,82 @@ def check_reason(reason, done, poured, tried):
     return longest + 1
 
 
+def check_spouts(svg, puzzle):
+    """Each household's letter is over its column, and again under the mouth, by an arrow."""
+    rows = [y for _, y in puzzle.blocks]
+    top, mouth = min(rows) - puzzle.cell // 2, max(rows) + puzzle.cell // 2
+    spouts = list(puzzle.spouts.items())
+    assert list(puzzle.spouts.values()) == sorted(set(puzzle.spouts.values()))
+    assert set(puzzle.spouts.values()) <= {x for x, _ in puzzle.blocks}
+
+    labels = [(node.text, int(node.get("x")), int(node.get("y"))) for node in svg.findall("{*}text")]
+    labels = [label for label in labels if label[0] in puzzle.spouts]
+    assert [(letter, x) for letter, x, y in labels if y < top] == spouts
+    assert [(letter, x) for letter, x, y in labels if y > mouth] == spouts
+
+    paths = [(node.get("d"), node.get("fill")) for node in svg.findall("{*}path")]
+    for letter, x in spouts:
+        roof = min(y for column, y in puzzle.blocks if column == x) - puzzle.cell // 2
+        assert any(re.match(rf"M{x - 3} \d+ h6 V{roof} ", path) for path, _ in paths), "no channel"
+        assert any(path.startswith(f"M{x} {mouth + 12} ") for path, _ in paths), "no arrow"
+        funnels = [fill for path, fill in paths if re.match(rf"M{x - 15} \d+ h30 ", path)]
+        assert funnels == [puzzle.colors[letter]]
+
+
+def check_roster(puzzle, households):
+    assert "".join(puzzle.roster) == "".join(puzzle.spouts) == "ABCDEFGHIJ"[:households]
+    assert len(set(puzzle.colors.values())) == households
+    for letter, (_, surname, _, _, pencil) in puzzle.roster.items():
+        assert surname[0] == letter and pencil == PENCILS[puzzle.colors[letter]]
+
+
+def check_wording(svg, puzzle, seed, grade, foresight):
+    """The puzzle sheet has these words and no others, so none of them gives anything away."""
+    expected = [TITLE, f"The bell of {puzzle.town} · No. {seed} · {grade}"]
+    expected += [letter for letter in puzzle.spouts for _ in ("above", "below")]
+    expected += [*puzzle.marks.values(), RULES, ADVICE[foresight]]
+    expected += [word for entry in puzzle.roster.values() for word in entry]
+    expected += ["The order of pouring", *(str(turn + 1) for turn in range(len(puzzle.gifts)))]
+    assert " ".join(words(svg)) == " ".join(expected)
+    assert svg.find("{*}title").text == f"{TITLE}, No. {seed}"
+
+
+def check_story(answer, puzzle, owners):
+    story = " ".join(text.text for text in having(answer, "story"))
+    left, right = re.match(r"The (.).* beside the ([A-J])", story).groups()
+    assert left != right and puzzle.roster[left][1] in story and puzzle.roster[right][1] in story
+    assert any(owners[x, y] == left and owners.get((x + puzzle.cell, y)) == right for x, y in owners)
+
+
 def check(seed, grade):
-    puzzle, answer = sheets(seed, grade)
-    read = Puzzle(puzzle)
-    blocks, marks, spouts, roster, gifts = read.blocks, read.marks, read.spouts, read.roster, read.gifts
-    assert sum(size for _, size in gifts.values()) == len(set(blocks))
-    assert set(spouts.values()) <= {x for x, _ in blocks}
-    assert len(having(puzzle, "box")) == len(gifts)
-    assert len(having(puzzle, "marked")) == len(marks) and not having(puzzle, "iron")
+    foresight, households, max_marks = GRADES[grade]
+    sheet, answer = sheets(seed, grade)
+    puzzle = Puzzle(sheet)
+    blocks, gifts, marks = puzzle.blocks, puzzle.gifts, puzzle.marks
+    assert sum(size for _, size in gifts.values()) == len(set(blocks)) == len(blocks)
+    assert len(having(sheet, "box")) == len(gifts)
+    assert len(having(sheet, "marked")) == len(marks) <= max_marks and not having(sheet, "iron")
+    check_roster(puzzle, households)
+    check_spouts(sheet, puzzle)
+    check_spouts(answer, puzzle)
+    assert words(answer)[:2] == [TITLE, f"The answer for {puzzle.town} · No. {seed} · {grade}"]
 
     tried = dict(beginnings(blocks, gifts, marks))
     [order] = [order for order in tried if len(order) == len(gifts)]
     turns = [words(turn) for turn in having(answer, "turn")]
-    assert [turn[1:4] for turn in turns] == [roster[letter][:3] for letter in order]
+    assert [turn[1:4] for turn in turns] == [puzzle.roster[letter][:3] for letter in order]
     owners = tried[order]
     assert letters(answer, "owner", blocks) == owners
+    for rect in having(sheet, "marked") + having(answer, "iron"):
+        assert rect.get("fill") == puzzle.colors[owners[middle(rect)]]
 
-    colors = {words(group)[0]: group[0].get("fill") for group in having(puzzle, "household")}
-    assert len(set(colors.values())) == len(gifts)
-    for rect in having(puzzle, "marked") + having(answer, "iron"):
-        assert rect.get("fill") == colors[owners[middle(rect)]]
-
-    story = " ".join(text.text for text in having(answer, "story"))
-    left, right = re.match(r"The (.).* beside the ([A-J])", story).groups()
-    cell = int(having(puzzle, "block")[0].get("width"))
-    assert left != right and roster[left][1] in story and roster[right][1] in story
-    assert any(owners[x, y] == left and owners.get((x + cell, y)) == right for x, y in blocks)
-
+    check_story(answer, puzzle, owners)
     needs = [check_reason(turn[4], order[:at], order[at], tried) for at, turn in enumerate(turns)]
-    assert max(needs) == FORESIGHT[grade] and needs.count(max(needs)) >= 2
+    assert max(needs) == foresight and needs.count(max(needs)) >= 2
+    check_wording(sheet, puzzle, seed, grade, max(needs))
 
 
-for grade in FORESIGHT:
+for grade in GRADES:
     for seed in range(100, 100 + (int(sys.argv[1]) if sys.argv[1:] else 20)):
         print(grade, seed)
         check(seed, grade)

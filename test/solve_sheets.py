@@ -55,13 +55,26 @@ def beginnings(blocks, gifts, marks, order="", owners={}):
             yield from beginnings(blocks, gifts, marks, order + letter, after)
 
 
-def check_reason(reason, done, poured, tried):
-    """Checks what the answer sheet says of the wrong turns that could follow the order `done`."""
-    wrong = [order[len(done):] for order in tried if order.startswith(done) and order != done]
-    wrong = [trail for trail in wrong if trail[0] != poured]
-    assert set(re.findall(r"\b[A-J]\b", reason)) == {trail[0] for trail in wrong}
-    longest = max(map(len, wrong), default=0)
-    assert re.search(["No other gift|The last gift", "nobody can", "one more can"][longest], reason)
+def check_reason(reason, done, order, tried):
+    """Checks what the answer sheet says of the wrong turns that could follow the pours `done`.
+
+    Returns how many pours it takes to rule them out.
+    """
+    wrong = [trail[len(done):] for trail in tried if trail.startswith(done) and trail != done]
+    wrong = [trail for trail in wrong if trail[0] != order[len(done)]]
+    rivals = sorted({trail[0] for trail in wrong})
+    assert len(rivals) <= 3
+    if not rivals:
+        is_last = len(done) + 1 == len(order)
+        assert reason == (
+            "The last gift fills the mould." if is_last else "No other gift fits the marks here."
+        )
+        return 1
+
+    longest = max(map(len, wrong))
+    who = ["{} also fits", "{} and {} also fit", "{}, {} and {} also fit"][len(rivals) - 1]
+    dead_end = {1: "then nobody can follow", 2: "at most one more can follow"}[longest]
+    assert reason == f"{who.format(*rivals)}, but {dead_end}."
     return longest + 1
 
 
@@ -105,11 +118,59 @@ def check_wording(svg, puzzle, seed, grade, foresight):
     assert svg.find("{*}title").text == f"{TITLE}, No. {seed}"
 
 
+def check_shading(answer, puzzle, owners):
+    """Each block has its owner's letter and color, and just the marked ones have a ring."""
+    assert letters(answer, "owner", puzzle.blocks) == owners
+    shaded = sorted((middle(rect), rect.get("fill")) for rect in having(answer, "iron"))
+    assert shaded == sorted((block, puzzle.colors[letter]) for block, letter in owners.items())
+
+    # The scenery has circles too, but they're all drawn before the iron.
+    nodes = list(answer)
+    above_iron = nodes[nodes.index(having(answer, "iron")[0]):]
+    rings = [node for node in above_iron if node.tag.endswith("}circle")]
+    assert sorted((int(ring.get("cx")), int(ring.get("cy"))) for ring in rings) == sorted(puzzle.marks)
+
+
+def check_borders(answer, puzzle, owners):
+    """A line runs along each side of a block that has other iron beyond it, or none."""
+    cell, half = puzzle.cell, puzzle.cell // 2
+    expected = set()
+    for (x, y), letter in owners.items():
+        for side in (-1, 1):
+            if owners.get((x, y + side * cell)) != letter:
+                expected.add(f"{x - half} {y + side * half}h{cell}")
+            if owners.get((x + side * cell, y)) != letter:
+                expected.add(f"{x + side * half} {y - half}v{cell}")
+    [border] = having(answer, "border")
+    assert set(border.get("d").split("M")[1:]) == expected
+
+
+def check_turns(answer, puzzle, order):
+    turns = having(answer, "turn")
+    expected = [[str(at + 1), *puzzle.roster[letter][:3]] for at, letter in enumerate(order)]
+    assert [words(turn)[:4] for turn in turns] == expected
+    badges = [turn.find("{*}rect").get("fill") for turn in turns]
+    assert badges == [puzzle.colors[letter] for letter in order]
+
+
 def check_story(answer, puzzle, owners):
-    story = " ".join(text.text for text in having(answer, "story"))
-    left, right = re.match(r"The (.).* beside the ([A-J])", story).groups()
-    assert left != right and puzzle.roster[left][1] in story and puzzle.roster[right][1] in story
-    assert any(owners[x, y] == left and owners.get((x + puzzle.cell, y)) == right for x, y in owners)
+    """It names two gifts that meet in a row, and of all such pairs they have the longest border."""
+    def named(line, opening):
+        surname, noun = re.match(rf"{opening} (\w+) ([^,]+), ", line.text).groups()
+        _, listed, keepsake, _, _ = puzzle.roster[surname[0]]
+        assert surname == listed and noun in keepsake
+        return surname[0]
+
+    def neighbors(dx, dy):
+        pairs = [(letter, owners.get((x + dx, y + dy))) for (x, y), letter in owners.items()]
+        return [(letter, other) for letter, other in pairs if other not in (None, letter)]
+
+    first, second, _ = having(answer, "story")
+    pair = named(first, "The"), named(second, "came to rest beside the")
+    in_a_row = neighbors(puzzle.cell, 0)
+    sides = [set(side) for side in in_a_row + neighbors(0, puzzle.cell)]
+    assert pair in in_a_row
+    assert sides.count(set(pair)) == max(sides.count(set(other)) for other in in_a_row)
 
 
 def check(seed, grade):
@@ -127,15 +188,16 @@ def check(seed, grade):
 
     tried = dict(beginnings(blocks, gifts, marks))
     [order] = [order for order in tried if len(order) == len(gifts)]
-    turns = [words(turn) for turn in having(answer, "turn")]
-    assert [turn[1:4] for turn in turns] == [puzzle.roster[letter][:3] for letter in order]
     owners = tried[order]
-    assert letters(answer, "owner", blocks) == owners
-    for rect in having(sheet, "marked") + having(answer, "iron"):
-        assert rect.get("fill") == puzzle.colors[owners[middle(rect)]]
-
+    marked = {middle(rect): rect.get("fill") for rect in having(sheet, "marked")}
+    assert marked == {block: puzzle.colors[letter] for block, letter in marks.items()}
+    check_turns(answer, puzzle, order)
+    check_shading(answer, puzzle, owners)
+    check_borders(answer, puzzle, owners)
     check_story(answer, puzzle, owners)
-    needs = [check_reason(turn[4], order[:at], order[at], tried) for at, turn in enumerate(turns)]
+
+    reasons = [words(turn)[4] for turn in having(answer, "turn")]
+    needs = [check_reason(reason, order[:at], order, tried) for at, reason in enumerate(reasons)]
     assert max(needs) == foresight and needs.count(max(needs)) >= 2
     check_wording(sheet, puzzle, seed, grade, max(needs))
 

@@ -107,6 +107,16 @@ def check_roster(puzzle, households):
         assert surname[0] == letter and pencil == PENCILS[puzzle.colors[letter]]
 
 
+def check_marks(svg, puzzle):
+    """Each mark has its household's color, and is painted over the blocks and under its letter."""
+    marked = sorted((middle(rect), rect.get("fill")) for rect in having(svg, "marked"))
+    assert marked == sorted((block, puzzle.colors[letter]) for block, letter in puzzle.marks.items())
+    layers = [node.get("class", "").split(" ")[0] for node in svg.iter()]
+    layers = [layer for layer in layers if layer in ("block", "marked", "mark", "iron")]
+    assert layers == ["block"] * len(puzzle.blocks) + ["marked", "mark"] * len(puzzle.marks)
+    assert {rect.get("fill") for rect in having(svg, "block")} == {"#fff"}
+
+
 def check_wording(svg, puzzle, seed, grade, foresight):
     """The puzzle sheet has these words and no others, so none of them gives anything away."""
     expected = [TITLE, f"The bell of {puzzle.town} · No. {seed} · {grade}"]
@@ -180,7 +190,8 @@ def check(seed, grade):
     blocks, gifts, marks = puzzle.blocks, puzzle.gifts, puzzle.marks
     assert sum(size for _, size in gifts.values()) == len(set(blocks)) == len(blocks)
     assert len(having(sheet, "box")) == len(gifts)
-    assert len(having(sheet, "marked")) == len(marks) <= max_marks and not having(sheet, "iron")
+    assert len(marks) <= max_marks
+    check_marks(sheet, puzzle)
     check_roster(puzzle, households)
     check_spouts(sheet, puzzle)
     check_spouts(answer, puzzle)
@@ -189,8 +200,6 @@ def check(seed, grade):
     tried = dict(beginnings(blocks, gifts, marks))
     [order] = [order for order in tried if len(order) == len(gifts)]
     owners = tried[order]
-    marked = {middle(rect): rect.get("fill") for rect in having(sheet, "marked")}
-    assert marked == {block: puzzle.colors[letter] for block, letter in marks.items()}
     check_turns(answer, puzzle, order)
     check_shading(answer, puzzle, owners)
     check_borders(answer, puzzle, owners)

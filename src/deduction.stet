@@ -1,6 +1,6 @@
 // Works out the pouring order from the marks, as a person would: from the first pour onwards, and
 // only ever taking a gift once every other has been ruled out.
-import ./casting { Block, Casting, Gift }
+import ./casting { Block, Casting, Gift, fills_before }
 
 // A block that's known to hold this household's iron.
 pub data Mark { block: Block, household: Size }
@@ -30,6 +30,32 @@ pub spec fn fits(casting: Casting, marks: [Mark], order: [Gift]) -> Bool {
   (every mark in marks {
     pour.filled.has(mark.block) == (mark.household == gift.household)
   }) and fits(pour.after, marks, order[1..])
+}
+
+// Whether the steps' blocks are just where the sheet's rule puts their iron. This doesn't call
+// `pour`, so it can't share a mistake with it.
+pub spec fn is_cast_by_the_rule(blocks: [Block], steps: [Step]) -> Bool {
+  is_permutation(steps.flat_map(step => step.filled), blocks)
+    and (every step in steps { step.filled.size == step.gift.size })
+    and every later in 0..steps.size {
+      every earlier in 0..later { passes_over_none(steps[earlier], steps[later].filled) }
+    }
+}
+
+// Whether this step's iron was right to leave all these blocks empty.
+pub spec fn passes_over_none(step: Step, blocks: [Block]) -> Bool {
+  every full in step.filled {
+    every left in blocks { not fills_before(left, full, step.gift.spout) }
+  }
+}
+
+// Whether each marked block is filled by the household that it names, and by no other.
+pub spec fn keeps_to_the_marks(marks: [Mark], steps: [Step]) -> Bool {
+  every step in steps {
+    every mark in marks {
+      step.filled.has(mark.block) == (mark.household == step.gift.household)
+    }
+  }
 }
 
 // Whether some run of this many pours, or of all that are left, starts with this gift and agrees
@@ -85,6 +111,13 @@ pub fn solve(casting: Casting, marks: [Mark], max_foresight: Size) -> List<Step>
     }
   }
 
+  // Each gift is poured once, and each step has the blocks that it really fills.
+  claim if result is some(steps) {
+    is_permutation(steps.map(step => step.gift), casting.waiting)
+      and is_cast_by_the_rule(casting.empty, steps)
+      and keeps_to_the_marks(marks, steps)
+  }
+
   if casting.waiting.is_empty() { return [] }
   step = try next_step(casting, marks, max_foresight)
   after = casting.pour(step.gift).after
@@ -96,6 +129,15 @@ pub fn solve(casting: Casting, marks: [Mark], max_foresight: Size) -> List<Step>
   } by {
     if fits(casting, marks, order) { prove fits(after, marks, order[1..]) }
   }
+
+  // The later steps fill only what this one left empty.
+  prove is_permutation(rest.flat_map(later => later.filled), after.empty)
+  prove every later in rest {
+    every block in later.filled { after.empty.has(block) }
+  }
+
+  prove passes_over_none(step, after.empty)
+  prove every later in rest { passes_over_none(step, later.filled) }
 
   [step] + rest
 }

@@ -30,9 +30,21 @@ pub fn Mould.columns(self) -> Size { @widths[0] }
 pub fn Mould.first_column(self, row: Size) -> Size { (@columns() - @widths[row]) / 2 }
 
 pub fn Mould.blocks(self) -> List<Block> {
+  // No block is listed twice, so no two gifts can be given the same one.
+  claim result.all_distinct(block => block)
+  claim result.size == @widths.sum()
+
   var blocks = List<Block>()
   for row, width in @widths {
+    invariant blocks.all_distinct(block => block)
+    invariant every block in blocks { block.row < row }
+
     for offset in 0..width {
+      invariant blocks.all_distinct(block => block)
+      invariant every block in blocks {
+        block.row < row or (block.row == row and block.column < @first_column(row) + offset)
+      }
+
       blocks.push(Block { row, column: @first_column(row) + offset })
     }
   }

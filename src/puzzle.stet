@@ -1,7 +1,7 @@
 // Sets a puzzle: chooses a town and an order, and then rubs out every mark that isn't needed.
 import random
 import ./casting { Casting, Gift }
-import ./deduction { Mark, Step, fits, solve }
+import ./deduction { Mark, Step, fits, is_cast_by_the_rule, keeps_to_the_marks, solve }
 import ./neighbors { Neighbors, lie_side_by_side }
 import ./town { HouseholdCount, Town }
 
@@ -37,8 +37,17 @@ pub type Puzzle {
     if fits(@start, @marks, order) { order == @steps.map(step => step.gift) }
   }
 
-  // The two gifts that the answer sheet tells of do touch.
+  // Each gift is poured once, and the blocks that the answer shades are those that it really fills.
+  claim is_permutation(@steps.map(step => step.gift), @town.gifts())
+  claim is_cast_by_the_rule(@town.mould.blocks(), @steps)
+  claim keeps_to_the_marks(@marks, @steps)
+
+  // No block is shaded twice.
+  claim @steps.flat_map(step => step.filled).all_distinct(block => block)
+
+  // The two gifts that the answer sheet tells of do touch, and are from different households.
   claim lie_side_by_side(@steps, @pair)
+  claim @steps[@pair.left].gift.household != @steps[@pair.right].gift.household
 
 // Marks every block with the iron that settles there when the gifts go in this order.
 fn mark_everything(start: Casting, order: [Gift]) -> List<Mark> {

@@ -64,6 +64,14 @@ pub fn Town.choose(edit rng: random.Rng, count: HouseholdCount) -> Town {
 pub fn Household.initial(self) -> Str { @surname[..1] }
 
 pub fn Town.gifts(self) -> List<Gift> {
+  // Each household pours its own keepsake, down its own spout.
+  claim result.size == @households.size
+  claim every at, gift in result {
+    gift.household == at
+      and gift.spout == @households[at].spout
+      and gift.size == @households[at].keepsake.blocks
+  }
+
   List.filled_by(@households.size, at => {
     Gift { household: at, spout: @households[at].spout, size: @households[at].keepsake.blocks }
   })

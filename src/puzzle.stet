@@ -1,7 +1,9 @@
 // Sets a puzzle: chooses a town and an order, and then rubs out every mark that isn't needed.
 import random
 import ./casting { Casting, Gift }
-import ./deduction { Mark, Step, fits, is_cast_by_the_rule, keeps_to_the_marks, solve }
+import ./deduction {
+  Mark, Step, fits, is_cast_by_the_rule, is_well_reasoned, keeps_to_the_marks, solve,
+}
 import ./neighbors { Neighbors, lie_side_by_side }
 import ./town { HouseholdCount, Town }
 
@@ -36,6 +38,11 @@ pub type Puzzle {
   claim every order: List<Gift> {
     if fits(@start, @marks, order) { order == @steps.map(step => step.gift) }
   }
+
+  // No step takes a guess, or more foresight than the grade says, and at least two take all of it.
+  claim is_well_reasoned(@start, @marks, @steps)
+  claim every step in @steps { 1 <= step.foresight <= @grade.foresight }
+  claim @steps.count(step => step.foresight == @grade.foresight) >= 2
 
   // Each gift is poured once, and the blocks that the answer shades are those that it really fills.
   claim is_permutation(@steps.map(step => step.gift), @town.gifts())

@@ -120,6 +120,10 @@ fn holds_up(casting: Casting, marks: [Mark], gift: Gift, pours: Size) -> Bool {
   claim if result { agrees(marks, gift, casting.pour(gift).filled) }
   claim every order: List<Gift> {
     if fits(casting, marks, order) and order[0] == gift { result }
+  } by {
+    if fits(casting, marks, order) and pours >= 1 {
+      answer_looks_possible(casting, marks, order, pours)
+    }
   }
 
   proof if pours >= 1 { looks_possible_by_first_pour(casting, marks, gift, pours) }

@@ -42,6 +42,7 @@ proof fn looks_possible_by_first_pour(casting: Casting, marks: [Mark], gift: Gif
   }
 }
 
+// Names the run that `looks_possible` asks for.
 proof fn shows_possible(casting: Casting, marks: [Mark], run: [Gift], pours: Int) {
   require 1 <= run.size == min(pours, casting.waiting.size), fits_so_far(casting, marks, run)
   claim looks_possible(casting, marks, run[0], pours)
@@ -55,6 +56,28 @@ proof fn prefix_fits(casting: Casting, marks: [Mark], run: [Gift], size: Int) {
   if size > 0 {
     prefix_fits(casting.pour(run[0]).after, marks, run[1..], size - 1)
     prove run[..size][1..] == run[1..][..size - 1]
+  }
+}
+
+proof fn fitting_order_is_whole(casting: Casting, marks: [Mark], order: [Gift]) {
+  require fits(casting, marks, order)
+  claim fits_so_far(casting, marks, order) and order.size == casting.waiting.size
+  decreases order.size
+
+  if order.size > 0 {
+    fitting_order_is_whole(casting.pour(order[0]).after, marks, order[1..])
+  }
+}
+
+// No amount of thinking ahead rules out the start of an order that fits.
+proof fn answer_looks_possible(casting: Casting, marks: [Mark], order: [Gift], pours: Int) {
+  require fits(casting, marks, order), pours >= 1
+  claim if order.size > 0 { looks_possible(casting, marks, order[0], pours) }
+
+  if order.size > 0 {
+    fitting_order_is_whole(casting, marks, order)
+    prefix_fits(casting, marks, order, min(pours, order.size))
+    shows_possible(casting, marks, order[..min(pours, order.size)], pours)
   }
 }
 

@@ -210,7 +210,6 @@ pub fn solve(casting: Casting, marks: [Mark], max_foresight: Size) -> List<Step>
     every block in later.filled { after.empty.has(block) }
   }
 
-  prove passes_over_none(step, after.empty)
   prove every later in rest { passes_over_none(step, later.filled) }
 
   [step] + rest

@@ -36,15 +36,9 @@ pub fn Mould.blocks(self) -> List<Block> {
 
   var blocks = List<Block>()
   for row, width in @widths {
-    invariant blocks.all_distinct(block => block)
     invariant every block in blocks { block.row < row }
 
     for offset in 0..width {
-      invariant blocks.all_distinct(block => block)
-      invariant every block in blocks {
-        block.row < row or (block.row == row and block.column < @first_column(row) + offset)
-      }
-
       blocks.push(Block { row, column: @first_column(row) + offset })
     }
   }

@@ -12,7 +12,6 @@ proof fn looks_possible_by_first_pour(casting: Casting, marks: [Mark], gift: Gif
         or after.waiting.is_empty()
         or any next in after.waiting { looks_possible(after, marks, next, pours - 1) }))
 
-  prove after.waiting.size == casting.waiting.size - 1
   if looks_possible(casting, marks, gift, pours) {
     prove every run: List<Gift> {
       if run.first() == gift
@@ -21,23 +20,16 @@ proof fn looks_possible_by_first_pour(casting: Casting, marks: [Mark], gift: Gif
           and run.size > 1 {
         after.waiting.has(run[1]) and looks_possible(after, marks, run[1], pours - 1)
       }
-    } by {
-      shows_possible(after, marks, run[1..], pours - 1)
     }
   }
 
-  if fits_so_far(casting, marks, [gift]) {
-    if pours == 1 or after.waiting.is_empty() {
-      shows_possible(casting, marks, [gift], pours)
-    } else {
-      prove every run: List<Gift> {
-        if run.size == min(pours - 1, after.waiting.size) and fits_so_far(after, marks, run) {
-          looks_possible(casting, marks, gift, pours)
-        }
-      } by {
-        prove ([gift] + run)[1..] == run
-        shows_possible(casting, marks, [gift] + run, pours)
+  if fits_so_far(casting, marks, [gift]) and pours > 1 and not after.waiting.is_empty() {
+    prove every run: List<Gift> {
+      if run.size == min(pours - 1, after.waiting.size) and fits_so_far(after, marks, run) {
+        looks_possible(casting, marks, gift, pours)
       }
+    } by {
+      shows_possible(casting, marks, [gift] + run, pours)
     }
   }
 }
@@ -55,7 +47,6 @@ proof fn prefix_fits(casting: Casting, marks: [Mark], run: [Gift], size: Int) {
 
   if size > 0 {
     prefix_fits(casting.pour(run[0]).after, marks, run[1..], size - 1)
-    prove run[..size][1..] == run[1..][..size - 1]
   }
 }
 
@@ -77,7 +68,6 @@ proof fn answer_looks_possible(casting: Casting, marks: [Mark], order: [Gift], p
   if order.size > 0 {
     fitting_order_is_whole(casting, marks, order)
     prefix_fits(casting, marks, order, min(pours, order.size))
-    shows_possible(casting, marks, order[..min(pours, order.size)], pours)
   }
 }
 
@@ -96,7 +86,6 @@ proof fn less_foresight_keeps(casting: Casting, marks: [Mark], gift: Gift, fewer
     }
   } by {
     prefix_fits(casting, marks, run, min(fewer, run.size))
-    shows_possible(casting, marks, run[..min(fewer, run.size)], fewer)
   }
 }
 

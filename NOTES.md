@@ -17,6 +17,8 @@
 ## Other rules
 - Iron runs freely past iron that's already there, so a gift may end up in separate pieces.
 - Each spout is over one column, and no two share one. Initials run A, B, C from the left.
+- A spout's letter is repeated under the mouth, and each household has a pencil color of its own.
+- The answer sheet rings the blocks that the puzzle marked, and no others.
 - A keepsake is worth the same number of blocks on every sheet, from 3 to 12.
 - At most three wrong gifts fit the marks at any one step.
 - "Side by side" means next to each other in a row. Of those pairs, the line tells of the one with the

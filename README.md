@@ -24,19 +24,39 @@ Each shows its number and grade, and you need both to get the same puzzle or its
 A hard puzzle typically takes a third of a second to set, and now and then a few seconds.
 
 ## What's proved
+These hold for every seed and grade. They're about the puzzle that was set, and stop before it's drawn.
 - A pour fills as many blocks as the gift is worth, fills none twice, and never passes over one
   that's lower, or as low and nearer the spout, or as near and further left.
-- When the solver finds an order, that order fits the marks and no other does. Every puzzle has been
-  through the solver, and a draft that it can't solve is thrown away.
-- The two gifts that are chosen for the answer's line are different, and their shaded blocks meet in
-  a row.
+- The answer's order pours each household's gift once and fits the marks, and no other order does.
+- The blocks that the answer gives each gift are the ones that the pouring rule fills in that order.
+  They agree with the marks, and each block of the mould belongs to just one gift.
+- The solver measures foresight rightly, for someone who reasons from the first pour onwards. At each
+  step, thinking that many pours ahead leaves one gift, and thinking any fewer leaves a rival too.
+  The wrong gifts that it lists for a step are just those that fit the marks there.
+- The two gifts that are chosen for the answer's line are from different households, and their iron
+  meets in a row.
 
 ## What's checked on every puzzle
+A draft that fails one of these is thrown away, and it's proved that no such draft becomes a puzzle.
 - The gifts fill the mould exactly.
-- It's solved by elimination within its grade's foresight, and at least two steps need all of it.
+- It's solved without a guess, no step needs more than its grade's foresight, and at least two need
+  all of it.
 
 ## What's only tested
-- That the solver measures foresight rightly. It's compared with a plain model that tries every order.
-- That the sheets show the puzzle that was set, with the right shading, reasons and names. A script
-  solves sheets from their pictures alone, and compares the answer sheets with what it finds.
-- That the search for a puzzle ends, and that a seed always gives the same one.
+- That the sheets show the puzzle that was set. test/solve_sheets.py solves 60 from their SVG alone.
+  It checks every word on the puzzle sheet, with its spouts, marks and pencils, and the answer's order,
+  shading, rings, borders and reasons, and the two gifts that its line names.
+- That this can be seen. test/visible_sheets.py paints both sheets of nine puzzles in Chromium. No
+  text may be hidden, faint, off the page or on top of other text, and each block has to show its
+  color and its lines. It's skipped where there's no Chromium.
+- That a seed gives the puzzle that it always has. Puzzle 1 of each grade is written out in
+  src/puzzle.tests, test/same_puzzles.py has digests of 152 puzzles, and src/town.tests has one of
+  200 towns that use every name and keepsake. If one fails, sheets that are already printed would get
+  the wrong answers.
+- The numbers in the table of grades, that a step has at most three wrong gifts that fit, and that the
+  answer's line is about the pair with the longest border.
+- That the search for a puzzle ends, and that the solver finds an order whenever it should. It's
+  compared with a plain model that tries every order.
+- The options, the saved files and the exit codes.
+
+No test judges how the scenery, figures and keepsakes look, or how a sheet comes out on paper.

@@ -89,6 +89,21 @@ def check_texts(texts):
         assert across <= 0 or down <= 4, f"the texts at {a} and {b} overlap"
 
 
+def check_sheets(browser, grade, seeds, style=""):
+    cases = []
+    for seed in seeds:
+        paths = save(seed, grade)
+        cases += zip(paths, expected_colors(*(tree.parse(path).getroot() for path in paths)))
+
+    sources = [Path(path).read_text().replace("</style>", f"{style}</style>") for path, _ in cases]
+    jobs = [{"source": source, "points": [at for at, _ in colors]} for source, (_, colors) in zip(sources, cases)]
+    for (path, colors), result in zip(cases, measure(browser, jobs), strict=True):
+        print(path, style)
+        check_texts(result["texts"])
+        for (point, expected), seen in zip(colors, result["colors"], strict=True):
+            check_color(point, expected, seen)
+
+
 browser = shutil.which("chromium") or shutil.which("chromium-browser") or shutil.which("google-chrome")
 if not browser:
     Path(os.environ["SKIP_FILE"]).write_text("Chromium isn't installed")
@@ -96,14 +111,7 @@ if not browser:
 
 # The largest seed has the longest heading.
 for grade in ["easy", "medium", "hard"]:
-    cases = []
-    for seed in [2**64 - 1, *range(1, int(sys.argv[1]) if sys.argv[1:] else 3)]:
-        paths = save(seed, grade)
-        cases += zip(paths, expected_colors(*(tree.parse(path).getroot() for path in paths)))
+    check_sheets(browser, grade, [2**64 - 1, *range(1, int(sys.argv[1]) if sys.argv[1:] else 3)])
 
-    jobs = [{"source": Path(path).read_text(), "points": [at for at, _ in colors]} for path, colors in cases]
-    for (path, colors), result in zip(cases, measure(browser, jobs), strict=True):
-        print(path)
-        check_texts(result["texts"])
-        for (point, expected), seen in zip(colors, result["colors"], strict=True):
-            check_color(point, expected, seen)
+# A Linux machine that has no Times uses this font, which is over a quarter wider.
+check_sheets(browser, "hard", [1], style='text { font-family: "DejaVu Serif" }')

@@ -1,4 +1,4 @@
-// Paints sheets in a browser for visible_sheets.py, and measures what came out.
+// Paints sheets in a browser for the scripts beside this file, and measures what came out.
 const [width, height] = [840, 1188];
 
 // Each unit of the page is this many pixels across, so that a thin stroke covers a whole pixel.
@@ -21,6 +21,25 @@ async function paint(source, extraStyle = "") {
 
 const brightness = ([red, green, blue]) => 0.3 * red + 0.59 * green + 0.11 * blue;
 
+// Returns the words and the edges of each line of text. This paints nothing, and so is quick.
+function layOut(source) {
+  document.body.innerHTML = source;
+  return [...document.querySelectorAll("text")].map(text => {
+    const box = text.getBBox();
+    return { words: text.textContent, edges: [box.x, box.y, box.x + box.width, box.y + box.height] };
+  });
+}
+
+// A font that isn't installed gives way to the next in the list, so the width depends on that one.
+function isInstalled(font) {
+  const context = new OffscreenCanvas(1, 1).getContext("2d");
+  const [first, second] = ["serif", "monospace"].map(next => {
+    context.font = `16px "${font}", ${next}`;
+    return context.measureText("Whose Iron Went Where").width;
+  });
+  return first === second;
+}
+
 async function measure({ source, points }) {
   const sheet = await paint(source);
   const noText = await paint(source, "text { visibility: hidden }");
@@ -30,10 +49,10 @@ async function measure({ source, points }) {
     svg text { visibility: visible; fill: #000 !important }`);
 
   // Of the pixels that a text would cover, counts those that stand out from what's behind them.
-  function ink(box) {
+  function ink([left, top, right, bottom]) {
     let drawn = 0, seen = 0;
-    for (let y = box.y; y < box.y + box.height; y += 1 / scale) {
-      for (let x = box.x; x < box.x + box.width; x += 1 / scale) {
+    for (let y = top; y < bottom; y += 1 / scale) {
+      for (let x = left; x < right; x += 1 / scale) {
         if (!(brightness(onlyText(x, y)) < 40)) continue;
         drawn += 1;
         if (brightness(noText(x, y)) - brightness(sheet(x, y)) > 60) seen += 1;
@@ -42,17 +61,12 @@ async function measure({ source, points }) {
     return { drawn, seen };
   }
 
-  document.body.innerHTML = source;
-  const texts = [...document.querySelectorAll("text")].map(text => {
-    const box = text.getBBox();
-    const edges = [box.x, box.y, box.x + box.width, box.y + box.height];
-    return { words: text.textContent, edges, ...ink(box) };
-  });
+  const texts = layOut(source).map(text => ({ ...text, ...ink(text.edges) }));
   return { texts, colors: points.map(([x, y]) => sheet(x, y)) };
 }
 
-async function report(sheets) {
+async function report(task, inputs) {
   const results = [];
-  for (const sheet of sheets) results.push(await measure(sheet));
+  for (const input of inputs) results.push(await task(input));
   document.body.textContent = JSON.stringify(results);
 }

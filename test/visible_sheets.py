@@ -3,39 +3,17 @@
 
 It takes the number of seeds to try for each grade.
 """
-import html
-import itertools
-import json
-import os
-import re
-import shutil
-import subprocess
 import sys
 import xml.etree.ElementTree as tree
 from pathlib import Path
 
+from browser import check_layout, in_browser
 from sheets import Puzzle, having, letters, middle, save
 
 WHITE = "#ffffff"
 
 # A line has to be darker than this, where white is 255.
 LINES = {"grid line": 200, "border": 120}
-
-# A printer can't reach the edge of the paper. This is 6 mm.
-MARGIN = 24
-
-
-def measure(browser, sheets):
-    """Runs paint.js on these sheets, and returns what it measured on each."""
-    script = Path(__file__).with_name("paint.js").read_text()
-    data = json.dumps(sheets).replace("</", "<\\/")
-    Path("page.html").write_text(f"<!doctype html><body><script>{script}report({data})</script>")
-
-    # Chromium's sandbox won't start as root, and this page has only our own sheets.
-    flags = ["--headless", "--no-sandbox", "--disable-gpu", "--user-data-dir=profile"]
-    flags += ["--virtual-time-budget=600000", "--dump-dom"]
-    page = subprocess.run([browser, *flags, "page.html"], capture_output=True, timeout=600, check=True)
-    return json.loads(html.unescape(re.search("<body>(.*)</body>", page.stdout.decode(), re.S)[1]))
 
 
 def block_colors(puzzle, owners):
@@ -75,21 +53,7 @@ def check_color(point, expected, seen):
         assert all(abs(a - b) <= 2 for a, b in zip(seen, wanted)), f"{seen} at {point}, not {expected}"
 
 
-def check_texts(texts):
-    for text in texts:
-        left, top, right, bottom = text["edges"]
-        assert text["seen"] == text["drawn"] > 0, f"hidden or faint: {text}"
-        assert bottom - top >= 12, f"too small: {text}"
-        assert MARGIN <= left and right <= 840 - MARGIN, f"off the page: {text}"
-        assert MARGIN <= top and bottom <= 1188 - MARGIN, f"off the page: {text}"
-
-    # A line's box has room above and below its letters, so two boxes may share a little.
-    for a, b in itertools.combinations([text["edges"] for text in texts], 2):
-        across, down = min(a[2], b[2]) - max(a[0], b[0]), min(a[3], b[3]) - max(a[1], b[1])
-        assert across <= 0 or down <= 4, f"the texts at {a} and {b} overlap"
-
-
-def check_sheets(browser, grade, seeds, style=""):
+def check_sheets(grade, seeds, style=""):
     cases = []
     for seed in seeds:
         paths = save(seed, grade)
@@ -97,21 +61,18 @@ def check_sheets(browser, grade, seeds, style=""):
 
     sources = [Path(path).read_text().replace("</style>", f"{style}</style>") for path, _ in cases]
     jobs = [{"source": source, "points": [at for at, _ in colors]} for source, (_, colors) in zip(sources, cases)]
-    for (path, colors), result in zip(cases, measure(browser, jobs), strict=True):
+    for (path, colors), result in zip(cases, in_browser("measure", jobs), strict=True):
         print(path, style)
-        check_texts(result["texts"])
+        check_layout(result["texts"])
+        for text in result["texts"]:
+            assert text["seen"] == text["drawn"] > 0, f"hidden or faint: {text}"
         for (point, expected), seen in zip(colors, result["colors"], strict=True):
             check_color(point, expected, seen)
 
 
-browser = shutil.which("chromium") or shutil.which("chromium-browser") or shutil.which("google-chrome")
-if not browser:
-    Path(os.environ["SKIP_FILE"]).write_text("Chromium isn't installed")
-    sys.exit()
-
 # The largest seed has the longest heading.
 for grade in ["easy", "medium", "hard"]:
-    check_sheets(browser, grade, [2**64 - 1, *range(1, int(sys.argv[1]) if sys.argv[1:] else 3)])
+    check_sheets(grade, [2**64 - 1, *range(1, int(sys.argv[1]) if sys.argv[1:] else 3)])
 
 # A Linux machine that has no Times uses this font, which is over a quarter wider.
-check_sheets(browser, "hard", [1], style='text { font-family: "DejaVu Serif" }')
+check_sheets("hard", [1], style='text { font-family: "DejaVu Serif" }')

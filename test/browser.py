@@ -1,0 +1,48 @@
+"""Runs paint.js in Chromium for the scripts beside this file, and judges where text ends up."""
+import html
+import itertools
+import json
+import os
+import re
+import shutil
+import subprocess
+import sys
+from pathlib import Path
+
+# A printer can't reach the edge of the paper. This is 6 mm.
+MARGIN = 24
+
+
+def skip(reason):
+    Path(os.environ["SKIP_FILE"]).write_text(reason)
+    sys.exit()
+
+
+def in_browser(function, inputs):
+    """Returns what this function of paint.js gives for each input."""
+    browser = shutil.which("chromium") or shutil.which("chromium-browser") or shutil.which("google-chrome")
+    if not browser:
+        skip("Chromium isn't installed")
+
+    script = Path(__file__).with_name("paint.js").read_text()
+    data = json.dumps(inputs).replace("</", "<\\/")
+    Path("page.html").write_text(f"<!doctype html><body><script>{script}report({function}, {data})</script>")
+
+    # Chromium's sandbox won't start as root, and this page has only our own sheets.
+    flags = ["--headless", "--no-sandbox", "--disable-gpu", "--user-data-dir=profile"]
+    flags += ["--virtual-time-budget=600000", "--dump-dom"]
+    page = subprocess.run([browser, *flags, "page.html"], capture_output=True, timeout=600, check=True)
+    return json.loads(html.unescape(re.search("<body>(.*)</body>", page.stdout.decode(), re.S)[1]))
+
+
+def check_layout(texts):
+    for text in texts:
+        left, top, right, bottom = text["edges"]
+        assert bottom - top >= 12, f"too small: {text}"
+        assert MARGIN <= left and right <= 840 - MARGIN, f"off the page: {text}"
+        assert MARGIN <= top and bottom <= 1188 - MARGIN, f"off the page: {text}"
+
+    # A line's box has room above and below its letters, so two boxes may share a little.
+    for a, b in itertools.combinations([text["edges"] for text in texts], 2):
+        across, down = min(a[2], b[2]) - max(a[0], b[0]), min(a[3], b[3]) - max(a[1], b[1])
+        assert across <= 0 or down <= 4, f"the texts at {a} and {b} overlap"

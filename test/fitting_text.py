@@ -1,0 +1,38 @@
+#!/usr/bin/env python3
+"""Checks that every line of a sheet fits in its place, whichever font the browser has for it."""
+from pathlib import Path
+
+from browser import check_layout, in_browser, skip
+from sheets import Puzzle, having, save, sheets
+
+# The first has the widths of Times. A browser may be left with any of the others.
+FONTS = ["Liberation Serif", "DejaVu Serif", "DejaVu Serif Condensed", "DejaVu Sans", "Liberation Sans"]
+
+# Between them these use every surname, and tell of every keepsake. Easy 22 has the longest line of a
+# story, hard 96 the longest reason, and the largest seed the longest heading.
+SEEDS = {
+    "easy": [*range(1, 23), 57, 85, 104, 105],
+    "medium": range(1, 10),
+    "hard": [*range(1, 8), 23, 96, 2**64 - 1],
+}
+
+fonts = [font for font, found in zip(FONTS, in_browser("isInstalled", FONTS)) if found]
+if not fonts:
+    skip("none of the fonts is installed")
+
+paths, surnames, memories = [], set(), set()
+for grade, seeds in SEEDS.items():
+    for seed in seeds:
+        paths += save(seed, grade)
+        sheet, answer = sheets(seed, grade)
+        surnames |= {entry[1] for entry in Puzzle(sheet).roster.values()}
+        memories |= {line.text.split(", ", 1)[1][:-1] for line in having(answer, "story")[:2]}
+
+assert len(memories) == 24, f"only {len(memories)} keepsakes are in a story"
+assert len(surnames) == 60, f"only {len(surnames)} surnames are on a sheet"
+
+for font in fonts:
+    print(font)
+    style = f'text {{ font-family: "{font}" }}</style>'
+    for texts in in_browser("layOut", [Path(path).read_text().replace("</style>", style) for path in paths]):
+        check_layout(texts)

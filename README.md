@@ -13,7 +13,8 @@ that ended up side by side.
     tmp/whose-iron --seed 7 --grade hard --answer > tmp/answer.svg
 
 The sheets are A4 pages in SVG. Open one in a browser and print it, on Letter paper if you like.
-Each shows its number and grade, and you need both to get the same puzzle or its answer later.
+The text is in Times. Where that's missing, a recent browser scales another font to fit.
+Each sheet shows its number and grade, and you need both to get the same puzzle or its answer later.
 
 | Grade | Households | Marks, at most | How far ahead you must think |
 |-|-|-|-|
@@ -48,7 +49,8 @@ A draft that fails one of these is thrown away, and it's proved that no such dra
   shading, rings, borders and reasons, and the two gifts that its line names.
 - That this can be seen. test/visible_sheets.py paints both sheets of nine puzzles in Chromium. No
   text may be hidden, faint, off the page or on top of other text, and each block has to show its
-  color and its lines. It's skipped where there's no Chromium.
+  color and its lines. test/fitting_text.py checks that the text of 45 puzzles fits in each of five
+  fonts that's installed. Both are skipped where there's no Chromium, and no other browser is tried.
 - That a seed gives the puzzle that it always has. Puzzle 1 of each grade is written out in
   src/puzzle.tests, test/same_puzzles.py has digests of 152 puzzles, and src/town.tests has one of
   200 towns that use every name and keepsake. If one fails, sheets that are already printed would get

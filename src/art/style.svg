@@ -2,13 +2,15 @@
 @page { margin: 0 }
 @media print { svg { width: 100%; height: 100% } }
 text { font-family: "Times New Roman", "Liberation Serif", Times, serif; font-size: 16px; fill: #33302b }
+/* The lines are measured for Times, whose 0 is half an em wide. This scales any other font to match. */
+text { font-size-adjust: ch-width .5 }
 .middle { text-anchor: middle }
 .end { text-anchor: end }
 .bold { font-weight: bold }
 .italic { font-style: italic }
 .title { font-size: 38px }
 .large { font-size: 19px }
-.small { font-size: 13px }
+.small { font-size: 14px }
 .quiet { fill: #6f6a61 }
 .mark { font-size: 22px }
 .block { stroke: #a9a397; stroke-width: 1 }

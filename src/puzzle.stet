@@ -91,7 +91,7 @@ fn attempt(edit rng: random.Rng, grade: Grade) -> Puzzle? {
     if not is_fair(start, marks, grade) { marks.push(mark) }
   }
 
-  steps = try solve(start, marks, grade.foresight)
+  steps = solve(start, marks, grade.foresight) else panic("the marks that are left are enough")
   if marks.size > grade.max_marks { return none }
   if steps.count(step => step.foresight == grade.foresight) < min_hardest_steps { return none }
   Puzzle { town, grade, marks, steps, pair: try neighbors.closest(steps), start }

@@ -40,6 +40,7 @@ These hold for every seed and grade. They're about the puzzle that was set, and 
 ## What's checked on every puzzle
 A draft that fails one of these is thrown away, and it's proved that no such draft becomes a puzzle.
 - The gifts fill the mould exactly.
+- It has no more marks than its grade allows.
 - It's solved without a guess, no step needs more than its grade's foresight, and at least two need
   all of it.
 

@@ -44,6 +44,9 @@ pub type Puzzle {
   claim every step in @steps { 1 <= step.foresight <= @grade.foresight }
   claim @steps.count(step => step.foresight == @grade.foresight) >= 2
 
+  // Only a few blocks are marked, so the marks don't give the answer away.
+  claim @marks.size <= @grade.max_marks
+
   // Each gift is poured once, and the blocks that the answer shades are those that it really fills.
   claim is_permutation(@steps.map(step => step.gift), @town.gifts())
   claim is_cast_by_the_rule(@town.mould.blocks(), @steps)

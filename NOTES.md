@@ -1,13 +1,7 @@
 # Notes
 
 ## Open questions
-- The spec doesn't say which way a solver reasons. Grades assume from the first pour onwards. Someone who
-  also reasons down from the top of the bell may find a shorter way. That way, about 1 medium puzzle in
-  80 and 1 hard one in 750 need no thinking ahead at all, such as medium 21 and hard 343. Should those be
-  thrown away? It would change what their seeds give, against rule 7.
-- `--answer --seed 7` without `--grade` prints the answer to medium 7, even if the sheet in hand is
-  hard 7. Only the heading says so. Should `--answer` need the grade too?
-- A real bell is hollow, and the spec mentions no core. The blocks here fill the bell's whole outline.
+None.
 
 ## Rules that must always hold
 1. Iron goes where the sheet says: lowest empty blocks first, then nearest the spout, then left.
@@ -18,19 +12,44 @@
 5. The puzzle sheet shows all that I need, and gives away nothing but the marks.
 6. The two gifts that the answer sheet says lie side by side really do.
 7. The same seed and grade give the same puzzle, so I can print its answer later.
+8. Each puzzle in a booklet is the one that its number and grade give alone. Its hints and answer are
+   true of it, and are on the pages that it names.
+9. Printed on both sides and bound, a booklet spoils nothing. Puzzles, first hints, second hints and
+   answers never back onto or face a page of another of those four kinds. A first hint tells only who
+   pours first, and a second only the first half of the order.
+10. The same counts and seed always give the same booklet.
 
 ## Other rules
+- No puzzle is thrown away for having a shortcut from the top of the bell.
+- The bell is solid, with no core.
 - Iron runs freely past iron that's already there, so a gift may end up in separate pieces.
 - Each spout is over one column, and no two share one. Initials run A, B, C from the left.
 - A spout's letter is repeated under the mouth, and each household has a pencil color of its own.
-- The answer sheet rings the blocks that the puzzle marked, and no others.
+- The answer sheet rings the blocks that the puzzle marked, and no others, and says what the rings are.
+  It also says how many blocks each gift is worth.
+- A reason that names other gifts begins with "Gift" or "Gifts", so that I isn't read as the pronoun.
 - A keepsake is worth the same number of blocks on every sheet, from 3 to 12.
 - At most three wrong gifts fit the marks at any one step.
 - "Side by side" means next to each other in a row. Of those pairs, the line tells of the one with the
   longest border, and names the left one first.
 - A seed is from 0 to 2^64 - 1, and a random one is from 1 to 999,999.
-- `--answer` needs `--seed`, and can't be used with `--out`.
+- `--answer` needs `--seed`, and can't be used with `--out`. Without `--grade` it's medium's answer.
 - `--out` makes its folder, saves GRADE-SEED-puzzle.svg and GRADE-SEED-answer.svg over any files with
   those names, and prints each name once it's saved. If it's stopped in between, as by a closed pipe,
   only the puzzle is saved.
-- The exit code is 2 for a wrong option, and 1 if a sheet can't be written.
+- The exit code is 2 for a wrong option, and 1 if a sheet or a booklet can't be written.
+- `--booklet E,M,H` takes three whole numbers with a total from 1 to 60. It's refused, by an error that
+  names it, with other counts, with `--answer` or any `--grade`, or if a puzzle's number would pass the
+  largest seed.
+- A booklet is one HTML document with no scripts, and each page prints on one side of A4 or Letter.
+- Its pages are the cover, how to play, the puzzles, first hints, second hints and the answers. The last
+  three parts each begin with a divider, which has only its title and page number. That's always an odd
+  page, with one blank page before it if needed.
+- The cover is page 1. Every page counts, and all but the cover and blanks show their number.
+- The cover has the contents, which give each divider's page, and the options that make the booklet again.
+- The worked example is the same in every booklet, obeys the real rules and has only one order. It shows
+  a tie going left, a gift in pieces, a gift ruled out by a mark, and one that fits but can't be followed.
+- Hints are 20 puzzles to a page. Each has the puzzle's grade and number, and households by letter and
+  surname.
+- With `--booklet`, `--out` saves only booklet-E-M-H-SEED.html. Once that's saved it prints the name, and
+  then a line for each puzzle, such as `easy 7: page 3, hints 8 and 10, answer 12`.

@@ -42,6 +42,15 @@ test "an answer is only printed for a puzzle that's named" with scenarios {
   })
 }
 
+test "a reason doesn't let gift I be read as the pronoun" with scenarios {
+  set_time_limit(120s)
+  with_tool(() => {
+    answer = run_command("-g hard -s 7 -a").stdout
+    expect answer.contains(">Gift I also fits, but then nobody can follow.<")
+    expect answer.contains(">Gifts I and J also fit, but at most one more can follow.<")
+  })
+}
+
 test "keepsakes wait at the spouts and in the roster, and are gone from the answer" with scenarios {
   with_tool(() => {
     (waiting, poured) = (run_command("-g easy -s 7").stdout, run_command("-g easy -s 7 -a").stdout)

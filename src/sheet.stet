@@ -103,7 +103,12 @@ fn reason(town: Town, step: Step) -> Text {
   initials = step.false_starts.map(gift => town.households[gift.household].initial())
   last = initials.last() else return "No other gift fits the marks here."
   others = initials[..initials.size - 1].join(", ")
-  rivals = if others.is_empty() { "{last} also fits" } else { "{others} and {last} also fit" }
+  rivals = if others.is_empty() {
+    "Gift {last} also fits"
+  } else {
+    "Gifts {others} and {last} also fit"
+  }
+
   dead_end = match step.foresight {
     2 => "then nobody can follow"
     3 => "at most one more can follow"

@@ -72,7 +72,7 @@ def check_reason(reason, done, order, tried):
         return 1
 
     longest = max(map(len, wrong))
-    who = ["{} also fits", "{} and {} also fit", "{}, {} and {} also fit"][len(rivals) - 1]
+    who = ["Gift {} also fits", "Gifts {} and {} also fit", "Gifts {}, {} and {} also fit"][len(rivals) - 1]
     dead_end = {1: "then nobody can follow", 2: "at most one more can follow"}[longest]
     assert reason == f"{who.format(*rivals)}, but {dead_end}."
     return longest + 1

@@ -129,7 +129,8 @@ fn pouring_order(town: Town, steps: [Step]) -> Html {
       badge(margin + 28, y, step.gift.household, household),
       text(margin + 64, y + 18, "bold", household.surname),
       text(margin + 164, y + 18, "italic", household.keepsake.description),
-      text(center + 4, y + 18, "quiet", why),
+      text(center + 38, y + 18, "small end", "{step.gift.size} blocks"),
+      text(center + 50, y + 18, "small quiet", why),
     ]
 
     svg.add("<g class='turn'>\n{Html.join(lines)}</g>\n")
@@ -143,7 +144,7 @@ fn story(solved: Puzzle) -> Html {
   right = solved.town.households[solved.steps[solved.pair.right].gift.household]
   var svg: Html = ""
   for at, line in neighbors.story(left, right) {
-    svg.add(text(center, 762 + at * 25, "story large italic middle", line))
+    svg.add(text(center, 769 + at * 24, "story large italic middle", line))
   }
 
   svg
@@ -159,6 +160,7 @@ pub fn answer_sheet(solved: Puzzle, seed: u64) -> Text {
   svg.add(section.spouts(layout, town))
   svg.add(figures.at_spouts(layout, town, :cheering))
   svg.add(section.filled_blocks(layout, town, solved.marks, solved.steps))
+  svg.add(text(center, 739, "key small quiet middle", "The rings are the puzzle’s marks."))
   svg.add(story(solved))
   svg.add(pouring_order(town, solved.steps))
   page.document("{title}: the answer to No. {seed}", svg)

@@ -139,6 +139,7 @@ def check_shading(answer, puzzle, owners):
     above_iron = nodes[nodes.index(having(answer, "iron")[0]):]
     rings = [node for node in above_iron if node.tag.endswith("}circle")]
     assert sorted((int(ring.get("cx")), int(ring.get("cy"))) for ring in rings) == sorted(puzzle.marks)
+    assert [key.text for key in having(answer, "key")] == ["The rings are the puzzle’s marks."]
 
 
 def check_borders(answer, puzzle, owners):
@@ -157,8 +158,8 @@ def check_borders(answer, puzzle, owners):
 
 def check_turns(answer, puzzle, order):
     turns = having(answer, "turn")
-    expected = [[str(at + 1), *puzzle.roster[letter][:3]] for at, letter in enumerate(order)]
-    assert [words(turn)[:4] for turn in turns] == expected
+    expected = [[str(at + 1), *puzzle.roster[letter][:4]] for at, letter in enumerate(order)]
+    assert [words(turn)[:5] for turn in turns] == expected
     badges = [turn.find("{*}rect").get("fill") for turn in turns]
     assert badges == [puzzle.colors[letter] for letter in order]
 
@@ -205,7 +206,7 @@ def check(seed, grade):
     check_borders(answer, puzzle, owners)
     check_story(answer, puzzle, owners)
 
-    reasons = [words(turn)[4] for turn in having(answer, "turn")]
+    reasons = [words(turn)[5] for turn in having(answer, "turn")]
     needs = [check_reason(reason, order[:at], order, tried) for at, reason in enumerate(reasons)]
     assert max(needs) == foresight and needs.count(max(needs)) >= 2
     check_wording(sheet, puzzle, seed, grade, max(needs))

@@ -8,14 +8,16 @@ import ./profile
 const depth_x = 28
 const depth_y = 24
 
-const shadows: Html = embed "art/shadows.svg"
+// The filters and gradients that the model is drawn with. A document needs them once.
+pub const shadows: Html = embed "art/shadows.svg"
+
 const base_board: Html = embed "art/base_board.svg"
 const town: Html = embed "art/town.svg"
 
 // This goes in the cathedral's belfry, which is empty until the puzzle is solved.
 pub const hung_bell: Html = embed "art/hung_bell.svg"
 
-pub fn setting() -> Html { "{shadows}{base_board}{town}" }
+pub fn setting() -> Html { "{base_board}{town}" }
 
 // The mould is built of sheets of card, whose edges show on its side.
 fn slab(layout: Layout) -> Html {

@@ -30,8 +30,8 @@ fn save(folder: Path, name: Str, svg: Str) {
 fn run(options: Options) {
   seed = options.seed else random_seed()
   puzzle = Puzzle.generate(seed, options.grade)
-  question = sheet.puzzle_sheet(puzzle.town, puzzle.marks, puzzle.grade, seed)
-  answer = sheet.answer_sheet(puzzle, seed)
+  question = sheet.puzzle_sheet(puzzle.town, puzzle.marks, puzzle.grade, seed).svg()
+  answer = sheet.answer_sheet(puzzle, seed).svg()
   if options.out is some(out) {
     io.make_folders(out.path())
     save(out.path(), "{puzzle.grade.name}-{seed}-puzzle.svg", question)

@@ -1,6 +1,8 @@
 // An A4 page, four units to the millimeter, and the colors and type that go on it.
 import markup
 
+pub const title = "Whose Iron Went Where"
+
 pub const page_width = 840
 pub const page_height = 1188
 pub const center = page_width / 2
@@ -22,12 +24,12 @@ pub table Pencil | label: Str    | tint: Str | line: Str {
 
 pub fn pencil(household: Size) -> Pencil { Pencil.all[household] }
 
-const style: Html = embed "art/style.svg"
+pub const style: Html = embed "art/style.svg"
 
-pub fn document(title: Str, content: Html) -> Text {
+pub fn document(name: Str, content: Html) -> Text {
   svg: Html = """
     <svg xmlns="http://www.w3.org/2000/svg" width="210mm" height="297mm" viewBox="0 0 {page_width} {page_height}">
-    <title>{title}</title>
+    <title>{name}</title>
     {style}<rect width="{page_width}" height="{page_height}" fill="#fff"/>
     {content}</svg>
 
@@ -39,4 +41,11 @@ pub fn document(title: Str, content: Html) -> Text {
 // One line of text. `class` names its styles in art/style.svg.
 pub fn text(x: Int, y: Int, class: Str, words: Str) -> Html {
   "<text class='{class}' x='{x}' y='{y}'>{words}</text>\n"
+}
+
+pub fn heading(headline: Str, subtitle: Str) -> Html {
+  Html.join([
+    text(center, 72, "title middle", headline),
+    text(center, 98, "italic quiet middle", subtitle),
+  ])
 }

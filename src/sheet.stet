@@ -6,12 +6,18 @@ import ./figures
 import ./icons
 import ./layout { Layout }
 import ./neighbors
-import ./page { center, margin, page_width, pencil, text }
+import ./page { center, margin, page_width, pencil, text, title }
 import ./puzzle { Grade, Puzzle }
 import ./section
 import ./town { Household, Town }
 
-const title = "Whose Iron Went Where"
+// A sheet, which may be printed alone or bound in a booklet.
+pub type Sheet { name: Text, heading: Html, body: Html }
+
+pub fn Sheet.svg(self) -> Text { page.document(@name, "{@heading}{card.shadows}{@body}") }
+
+// This is for a document that already has the styles and the shadows.
+pub fn Sheet.drawing(self) -> Html { "{@heading}{@body}" }
 
 const rules: List<Text> = [
   "The households pour one at a time, each its whole gift. Iron fills the lowest empty blocks, nearest its own spout",
@@ -26,10 +32,7 @@ table advice(grade: Grade) -> Str {
 }
 
 fn heading(subtitle: Str, grade: Grade, seed: u64) -> Html {
-  Html.join([
-    text(center, 72, "title middle", title),
-    text(center, 98, "italic quiet middle", "{subtitle} · No. {seed} · {grade.name}"),
-  ])
+  page.heading(title, "{subtitle} · No. {seed} · {grade.name}")
 }
 
 // A household's letter on a square of its color.
@@ -79,10 +82,9 @@ fn order_boxes(count: Size) -> Html {
 }
 
 // This isn't given the answer, so it can't give it away.
-pub fn puzzle_sheet(town: Town, marks: [Mark], grade: Grade, seed: u64) -> Text {
+pub fn puzzle_sheet(town: Town, marks: [Mark], grade: Grade, seed: u64) -> Sheet {
   layout = Layout(town.mould)
-  var svg = heading("The bell of {town.name}", grade, seed)
-  svg.add(card.setting())
+  var svg = card.setting()
   svg.add(card.mould(layout))
   svg.add(section.spouts(layout, town))
   svg.add(figures.at_spouts(layout, town, :waiting))
@@ -95,7 +97,11 @@ pub fn puzzle_sheet(town: Town, marks: [Mark], grade: Grade, seed: u64) -> Text 
   svg.add(text(center, 819, "italic quiet middle", hint))
   svg.add(roster(town))
   svg.add(order_boxes(town.households.size))
-  page.document("{title}, No. {seed}", svg)
+  Sheet {
+    name: "{title}, No. {seed}",
+    heading: heading("The bell of {town.name}", grade, seed),
+    body: svg,
+  }
 }
 
 // Says why no other gift could have gone at this step.
@@ -150,11 +156,10 @@ fn story(solved: Puzzle) -> Html {
   svg
 }
 
-pub fn answer_sheet(solved: Puzzle, seed: u64) -> Text {
+pub fn answer_sheet(solved: Puzzle, seed: u64) -> Sheet {
   town = solved.town
   layout = Layout(town.mould)
-  var svg = heading("The answer for {town.name}", solved.grade, seed)
-  svg.add(card.setting())
+  var svg = card.setting()
   svg.add(card.hung_bell)
   svg.add(card.mould(layout))
   svg.add(section.spouts(layout, town))
@@ -163,5 +168,9 @@ pub fn answer_sheet(solved: Puzzle, seed: u64) -> Text {
   svg.add(text(center, 739, "key small quiet middle", "The rings are the puzzle’s marks."))
   svg.add(story(solved))
   svg.add(pouring_order(town, solved.steps))
-  page.document("{title}: the answer to No. {seed}", svg)
+  Sheet {
+    name: "{title}: the answer to No. {seed}",
+    heading: heading("The answer for {town.name}", solved.grade, seed),
+    body: svg,
+  }
 }

@@ -76,3 +76,19 @@ pub fn Booklet.number(self, at: Size) -> u64 {
 }
 
 pub fn Booklet.pagination(self) -> Pagination { Pagination { puzzles: @counts.total() } }
+
+pub fn Booklet.file_name(self) -> Text {
+  "booklet-{@counts.easy}-{@counts.medium}-{@counts.hard}-{@seed}.html"
+}
+
+// A line for each puzzle, which says what pages it's on.
+pub fn Booklet.index(self) -> Text {
+  var lines = ""
+  for at, puzzle in @puzzles {
+    places = @pagination().places(at)
+    lines.add("{puzzle.grade.name} {@number(at)}: page {places.puzzle}, ")
+    lines.add("hints {places.first_hint} and {places.second_hint}, answer {places.answer}\n")
+  }
+
+  lines
+}

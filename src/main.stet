@@ -1,21 +1,37 @@
-// The command: reads the options, sets a puzzle and prints or saves its sheets.
+// The command: reads the options, and prints or saves a puzzle's sheets or a booklet.
 import cli
 import io
+import ./binding
+import ./booklet { Booklet, Counts }
 import ./puzzle { Grade, Puzzle }
 import ./sheet
 
-// Makes a logic puzzle about casting a bell, as an A4 sheet in SVG.
+// Makes a logic puzzle about casting a bell, as an A4 sheet in SVG, or a booklet of them in HTML.
 data Options {
-  seed: u64?,              // the puzzle's number, which is random if you leave it out
-  grade: Grade = :medium,  // how far ahead you must think
-  answer: Bool,            // print the answer sheet, in place of the puzzle
-  out: cli.File?,          // save both sheets in this folder, in place of printing one
+  seed: u64?,  // the puzzle's number, or a booklet's first, which is random if you leave it out
+  grade: Grade?,  // how far ahead you must think, which is medium if you leave it out
+  answer: Bool,  // print the answer sheet, in place of the puzzle
+  booklet: Counts?,  // make a booklet of this many easy, medium and hard puzzles, 1 to 60 in all
+  out: cli.File?,  // save both sheets, or the booklet, in this folder, in place of printing
 }
-  where not answer or seed is not none, "--answer needs the puzzle's --seed",
+  where booklet is none or not answer, "--booklet has the answers too, so leave out --answer",
+    booklet is none or grade is none, "--booklet sets the grades, so leave out --grade",
+    has_enough_numbers(booklet, seed), "--booklet would pass the largest seed, so lower --seed",
+    not answer or seed is not none, "--answer needs the puzzle's --seed",
     not answer or out is none, "--out saves the answer too, so leave out --answer"
 
 Options is cli.Cli {
-  seed as "-s --seed N", grade as "-g --grade", answer as "-a --answer", out as "-o --out FOLDER"
+  seed as "-s --seed N",
+  grade as "-g --grade",
+  answer as "-a --answer",
+  booklet as "--booklet E,M,H",
+  out as "-o --out FOLDER"
+}
+
+// A random seed is far below the largest.
+fn has_enough_numbers(booklet: Counts?, seed: u64?) -> Bool {
+  (some(counts), some(first)) = (booklet, seed) else return true
+  counts.can_start_at(first)
 }
 
 // A random seed is short enough to copy from the sheet.
@@ -27,9 +43,8 @@ fn save(folder: Path, name: Str, svg: Str) {
   Console.print(name)
 }
 
-fn run(options: Options) {
-  seed = options.seed else random_seed()
-  puzzle = Puzzle.generate(seed, options.grade)
+fn make_sheets(options: Options, seed: u64) {
+  puzzle = Puzzle.generate(seed, options.grade else :medium)
   question = sheet.puzzle_sheet(puzzle.town, puzzle.marks, puzzle.grade, seed).svg()
   answer = sheet.answer_sheet(puzzle, seed).svg()
   if options.out is some(out) {
@@ -38,6 +53,27 @@ fn run(options: Options) {
     save(out.path(), "{puzzle.grade.name}-{seed}-answer.svg", answer)
   } else {
     io.write_stdout(if options.answer { answer } else { question })
+  }
+}
+
+fn make_booklet(options: Options, counts: Counts, seed: u64) {
+  book = Booklet.generate(counts, seed)
+  html = binding.document(book)
+  if options.out is some(out) {
+    io.make_folders(out.path())
+    io.save("{out.path()}/{book.file_name()}", html)
+    io.write_stdout("{book.file_name()}\n{book.index()}")
+  } else {
+    io.write_stdout(html)
+  }
+}
+
+fn run(options: Options) {
+  seed = options.seed else random_seed()
+  if options.booklet is some(counts) {
+    make_booklet(options, counts, seed)
+  } else {
+    make_sheets(options, seed)
   }
 }
 

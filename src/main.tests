@@ -1,5 +1,7 @@
 // These tests run the real main on a simulated machine.
-import server/scenarios { CommandResult, read_file, run_command, write_file }
+import server/scenarios {
+  CommandResult, count_files_containing, read_file, run_command, write_file,
+}
 
 fn with_tool(scene: fn()) { scenarios.run(main, autostart: false, scene) }
 
@@ -75,5 +77,71 @@ test "a folder that can't be made is reported" with scenarios {
     failed = run_command("-g easy --out taken")
     expect failed.exit_code == 1 and failed.stdout == "" and failed.stderr.contains("taken")
     expect read_file("taken") == "a file"
+  })
+}
+
+test "--out saves the booklet that would be printed, and says where its puzzles are"
+    with scenarios {
+  set_time_limit(120s)
+  with_tool(() => {
+    expect run_command("--booklet 2,1,1 --seed 7 --out books") == CommandResult {
+      stdout: """
+        booklet-2-1-1-7.html
+        easy 7: page 3, hints 8 and 10, answer 12
+        easy 8: page 4, hints 8 and 10, answer 13
+        medium 9: page 5, hints 8 and 10, answer 14
+        hard 10: page 6, hints 8 and 10, answer 15
+
+        """,
+    }
+
+    printed = run_command("--booklet 2,1,1 --seed 7")
+    expect printed.exit_code == 0 and printed.stderr == ""
+    expect printed.stdout.starts_with("<!doctype html>") and printed.stdout.ends_with("</html>\n")
+    expect read_file("books/booklet-2-1-1-7.html") == printed.stdout
+    expect read_file("books/easy-7-puzzle.svg") is none
+  })
+}
+
+test "a booklet may end on the largest seed" with scenarios {
+  set_time_limit(120s)
+  with_tool(() => {
+    expect run_command("--booklet 0,0,1 --seed 18446744073709551615 --out books") == CommandResult {
+      stdout: """
+        booklet-0-0-1-18446744073709551615.html
+        hard 18446744073709551615: page 3, hints 6 and 8, answer 10
+
+        """,
+    }
+  })
+}
+
+test "a wrong booklet is refused by name, and nothing is saved" with scenarios {
+  arguments = each(
+    "1,1,0 --seed 18446744073709551615",
+    "1,1,0 --seed 18446744073709551615 --out books",
+    "30,30,1 --seed 7",
+    "0,0,0 --out books",
+    "1,2",
+    "-1,2,3",
+    "2,1,1 --seed 7 --grade medium",
+    "2,1,1 -g easy --out books",
+    "2,1,1 --answer",
+    "2,1,1 --answer --seed 7 --out books",
+  )
+
+  with_tool(() => {
+    refused = run_command("--booklet {arguments}")
+    expect refused.exit_code == 2 and refused.stdout == "" and refused.stderr.contains("--booklet")
+    expect count_files_containing("<svg") == 0
+  })
+}
+
+test "a booklet that can't be saved is reported, and isn't listed" with scenarios {
+  with_tool(() => {
+    write_file("books", "This is a file.\n")
+    failed = run_command("--booklet 1,0,0 --seed 7 --out books")
+    expect failed.exit_code == 1 and failed.stdout == "" and failed.stderr.contains("books")
+    expect read_file("books") == "This is a file.\n"
   })
 }

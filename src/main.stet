@@ -8,11 +8,11 @@ import ./sheet
 
 // Makes a logic puzzle about casting a bell, as an A4 sheet in SVG, or a booklet of them in HTML.
 data Options {
-  seed: u64?,  // the puzzle's number, or a booklet's first, which is random if you leave it out
-  grade: Grade?,  // how far ahead you must think, which is medium if you leave it out
-  answer: Bool,  // print the answer sheet, in place of the puzzle
-  booklet: Counts?,  // make a booklet of this many easy, medium and hard puzzles, 1 to 60 in all
-  out: cli.File?,  // save both sheets, or the booklet, in this folder, in place of printing
+  seed: u64?,        // the (first) puzzle's number, which is random if you leave it out
+  grade: Grade?,     // how far ahead you must think, which is medium if you leave it out
+  answer: Bool,      // print the answer sheet, in place of the puzzle
+  booklet: Counts?,  // make a booklet of this many easy, medium and hard puzzles (1 to 60)
+  out: cli.File?,    // save both sheets, or the booklet, in this folder, in place of printing
 }
   where booklet is none or not answer, "--booklet has the answers too, so leave out --answer",
     booklet is none or grade is none, "--booklet sets the grades, so leave out --grade",
@@ -77,8 +77,19 @@ fn run(options: Options) {
   }
 }
 
+// A grade or a seed that can't be read is refused before the rules of Options are tried. Beside
+// --booklet, the error has to name that too.
+fn naming_booklet(e: cli.Error) -> cli.Error {
+  if not Env.args().any(word => word.cut('=').0 == "--booklet") { return e }
+  match "{e.name}" {
+    "--grade" => cli.invalid("whose-iron", "--booklet sets the grades, so leave out --grade")
+    "--seed" => cli.invalid("whose-iron", "--booklet needs a --seed from 0 to 2^64 - 1")
+    else => e
+  }
+}
+
 fn main() -> u8 {
-  options = cli.read<Options>("whose-iron") catch e { return cli.report(e) }
+  options = cli.read<Options>("whose-iron") catch e { return cli.report(naming_booklet(e)) }
   run(options) catch e { return io.report(1, "whose-iron: {e}") }
   0
 }

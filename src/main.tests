@@ -126,6 +126,9 @@ test "a wrong booklet is refused by name, and nothing is saved" with scenarios {
     "-1,2,3",
     "2,1,1 --seed 7 --grade medium",
     "2,1,1 -g easy --out books",
+    "2,1,1 --grade fiendish",
+    "2,1,1 -g fiendish",
+    "1,0,0 -s 18446744073709551616",
     "2,1,1 --answer",
     "2,1,1 --answer --seed 7 --out books",
   )

@@ -2,8 +2,9 @@
 import markup
 import ./booklet { Booklet }
 import ./card
+import ./hints
 import ./page { center, margin, page_height, page_width, text, title }
-import ./pagination { Page, Part }
+import ./pagination { Page }
 import ./sheet { Sheet }
 
 const style: Html = embed "art/booklet.html"
@@ -35,8 +36,8 @@ fn drawing(book: Booklet, content: Page) -> Html {
     :puzzle(at) => puzzle_page(book, at)
     :blank => ""
     :divider(part) => text(center, 520, "display middle", part.title)
-    :first_hints(_) => page.heading(Part.first_hints.title, "")
-    :second_hints(_) => page.heading(Part.second_hints.title, "")
+    :first_hints(span) => hints.drawing(book, :first, span)
+    :second_hints(span) => hints.drawing(book, :second, span)
     :answer(at) => shrunk(sheet.answer_sheet(book.puzzles[at], book.number(at)))
   }
 }

@@ -36,7 +36,7 @@ fn heading(subtitle: Str, grade: Grade, seed: u64) -> Html {
 }
 
 // A household's letter on a square of its color.
-fn badge(x: Int, y: Int, at: Size, household: Household) -> Html {
+pub fn badge(x: Int, y: Int, at: Size, household: Household) -> Html {
   color = pencil(at)
   letter = text(x + 13, y + 18, "bold middle", household.initial())
   "<rect x='{x}' y='{y}' width='26' height='26' rx='3' fill='{color.tint}' stroke='{color.line}' stroke-width='.8'/>\n{letter}"

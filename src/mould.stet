@@ -23,6 +23,9 @@ pub fn Mould.choose(edit rng: random.Rng) -> Mould {
   Mould { widths, waist_start, waist_end }
 }
 
+// This is smaller than any that's chosen.
+pub fn Mould.miniature() -> Mould { Mould { widths: [7, 5, 5, 3], waist_start: 1, waist_end: 3 } }
+
 pub fn Mould.rows(self) -> Size { @widths.size }
 
 pub fn Mould.columns(self) -> Size { @widths[0] }

@@ -1,0 +1,47 @@
+// The small puzzle that every booklet works through. The real rules pour it and solve it.
+import ./casting { Block, Casting, Gift }
+import ./deduction { Mark, Step, fits, solve }
+import ./mould { Mould }
+import ./town { Household, Town }
+
+pub const village = Town {
+  name: "Littleby",
+  mould: Mould.miniature(),
+  households: [
+    Household { surname: "Abbot", keepsake: :anvil, spout: 0 },
+    Household { surname: "Birch", keepsake: :key, spout: 2 },
+    Household { surname: "Crane", keepsake: :cot, spout: 4 },
+    Household { surname: "Dove", keepsake: :sled, spout: 6 },
+  ],
+}
+
+pub const marks: List<Mark> = [
+  Mark { block: Block { row: 1, column: 3 }, household: 0 },
+  Mark { block: Block { row: 1, column: 5 }, household: 1 },
+]
+
+fn start() -> Casting {
+  Casting.start(village.mould.blocks(), village.gifts()) else panic("the gifts fill the mould")
+}
+
+pub fn solution() -> List<Step> {
+  // Its order fits the marks, and no other does.
+  claim fits(start(), marks, result.map(step => step.gift))
+  claim every order: List<Gift> {
+    if fits(start(), marks, order) { order == result.map(step => step.gift) }
+  }
+
+  solve(start(), marks, 2) else panic("the example takes two pours of foresight")
+}
+
+// A pour that's tried after some right ones. Its blocks are in the order that they fill.
+pub data Trial { earlier: List<Step>, gift: Gift, filled: List<Block> }
+
+// Pours this household's gift, rightly or not, after so many turns of the solution.
+pub fn trial(turns: Size, household: Size) -> Trial {
+  steps = solution()
+  var casting = start()
+  for step in steps[..turns] { casting = casting.pour(step.gift).after }
+  gift = village.gifts()[household]
+  Trial { earlier: steps[..turns], gift, filled: casting.pour(gift).filled }
+}

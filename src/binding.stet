@@ -3,6 +3,7 @@ import markup
 import ./booklet { Booklet }
 import ./card
 import ./hints
+import ./how_to_play
 import ./page { center, margin, page_height, page_width, text, title }
 import ./pagination { Page }
 import ./sheet { Sheet }
@@ -32,7 +33,7 @@ fn puzzle_page(book: Booklet, at: Size) -> Html {
 fn drawing(book: Booklet, content: Page) -> Html {
   match content {
     :cover => "{card.shadows}{page.heading(title, "")}"
-    :how_to_play => page.heading("How to play", "")
+    :how_to_play => how_to_play.drawing()
     :puzzle(at) => puzzle_page(book, at)
     :blank => ""
     :divider(part) => text(center, 520, "display middle", part.title)

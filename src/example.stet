@@ -40,8 +40,9 @@ pub data Trial { earlier: List<Step>, gift: Gift, filled: List<Block> }
 // Pours this household's gift, rightly or not, after so many turns of the solution.
 pub fn trial(turns: Size, household: Size) -> Trial {
   steps = solution()
-  var casting = start()
-  for step in steps[..turns] { casting = casting.pour(step.gift).after }
+  later = steps[turns..]
+  casting = Casting.start(later.flat_map(step => step.filled), later.map(step => step.gift))
+    else panic("the later gifts fill what's left")
   gift = village.gifts()[household]
   Trial { earlier: steps[..turns], gift, filled: casting.pour(gift).filled }
 }

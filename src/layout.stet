@@ -38,6 +38,10 @@ pub fn Layout.corner(self, block: Block) -> (Int, Int) {
   (@column_left(block.column), @row_top(block.row))
 }
 
+pub fn Layout.middle(self, block: Block) -> (Int, Int) {
+  (@column_middle(block.column), @row_top(block.row) + @cell / 2)
+}
+
 // Where a channel that comes down this column meets the blocks.
 pub fn Layout.column_top(self, column: Int) -> Int {
   mouth - @mould.blocks().count(block => block.column == column) * @cell

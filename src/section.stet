@@ -30,26 +30,56 @@ fn border(layout: Layout, blocks: [Block]) -> Text {
   path
 }
 
+fn ring(layout: Layout, block: Block) -> Html {
+  (x, y) = layout.middle(block)
+  "<circle cx='{x}' cy='{y}' r='12' fill='#fff' stroke='#33302b'/>\n"
+}
+
+fn label(layout: Layout, block: Block, class: Str, words: Str) -> Html {
+  (x, y) = layout.middle(block)
+  text(x, y + 5, "{class} middle", words)
+}
+
 // Shades in each gift, and rings the blocks that the puzzle marked.
 pub fn filled_blocks(layout: Layout, town: Town, marks: [Mark], steps: [Step]) -> Html {
   var svg: Html = "", borders = ""
   for step in steps {
     household = step.gift.household
     for block in step.filled {
-      (left, top) = layout.corner(block)
-      (x, y) = (left + layout.cell / 2, top + layout.cell / 2)
       svg.add(square(layout, block, "iron", pencil(household).tint))
-      if marks.any(mark => mark.block == block) {
-        svg.add("<circle cx='{x}' cy='{y}' r='12' fill='#fff' stroke='#33302b'/>\n")
-      }
-
-      svg.add(text(x, y + 5, "owner middle", town.households[household].initial()))
+      if marks.any(mark => mark.block == block) { svg.add(ring(layout, block)) }
+      svg.add(label(layout, block, "owner", town.households[household].initial()))
     }
 
     borders.add(border(layout, step.filled))
   }
 
   "{svg}<path class='border' d='{borders}'/>\n"
+}
+
+// Shades in one gift, and numbers its blocks in the order that they fill. A marked one is left
+// clear for its ring.
+pub fn numbered_blocks(layout: Layout, marks: [Mark], household: Size, filled: [Block]) -> Html {
+  var svg: Html = ""
+  for at, block in filled {
+    svg.add(square(layout, block, "poured", pencil(household).tint))
+    if not marks.any(mark => mark.block == block) {
+      svg.add(label(layout, block, "count bold", "{at + 1}"))
+    }
+  }
+
+  "{svg}<path class='border' d='{border(layout, filled)}'/>\n"
+}
+
+// These leave a block's own color showing, so that an empty one doesn't look filled.
+pub fn ringed_marks(layout: Layout, town: Town, marks: [Mark]) -> Html {
+  var svg: Html = ""
+  for mark in marks {
+    svg.add(ring(layout, mark.block))
+    svg.add(label(layout, mark.block, "ringed", town.households[mark.household].initial()))
+  }
+
+  svg
 }
 
 // Each mark has a letter as well as a color, so that a sheet can be printed in black and white.

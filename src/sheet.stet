@@ -42,7 +42,7 @@ pub fn badge(x: Int, y: Int, at: Size, household: Household) -> Html {
   "<rect x='{x}' y='{y}' width='26' height='26' rx='3' fill='{color.tint}' stroke='{color.line}' stroke-width='.8'/>\n{letter}"
 }
 
-fn roster_entry(x: Int, y: Int, width: Int, at: Size, household: Household) -> Html {
+pub fn roster_entry(x: Int, y: Int, width: Int, at: Size, household: Household) -> Html {
   lines = [
     badge(x, y + 7, at, household),
     icons.icon(household.keepsake, x + 36, y + 5, 1.2),

@@ -6,11 +6,12 @@ It takes the number of seeds to try for each grade.
 import re
 import sys
 
+from rules import beginnings
 from sheets import Puzzle, having, letters, middle, sheets, words
 
 TITLE = "Whose Iron Went Where"
 
-# `pour` and `beginnings` do what these words say. If their meaning changes, so must those.
+# rules.py does what these words say. If their meaning changes, so must that.
 RULES = (
     "The households pour one at a time, each its whole gift. Iron fills the lowest empty blocks, "
     "nearest its own spout first, going left when it’s a tie. It runs freely past iron that is "
@@ -34,25 +35,6 @@ PENCILS = {
     "#c6e49c": "light green", "#f9bc7a": "orange", "#8ba6e0": "dark blue", "#f9cbe0": "pink",
     "#7dbd9c": "dark green", "#c4a184": "brown",
 }
-
-
-def pour(blocks, owners, letter, spout, size):
-    owners = dict(owners)
-    for _ in range(size):
-        empty = [block for block in blocks if block not in owners]
-        floor = max(y for _, y in empty)
-        x = min((abs(x - spout), x) for x, y in empty if y == floor)[1]
-        owners[x, floor] = letter
-    return owners
-
-
-def beginnings(blocks, gifts, marks, order="", owners={}):
-    """Yields every order, finished or not, that contradicts no mark, with what it has filled."""
-    yield order, owners
-    for letter in gifts.keys() - set(order):
-        after = pour(blocks, owners, letter, *gifts[letter])
-        if all((after.get(block) == letter) == (mark == letter) for block, mark in marks.items()):
-            yield from beginnings(blocks, gifts, marks, order + letter, after)
 
 
 def check_reason(reason, done, order, tried):

@@ -2,6 +2,8 @@
 html, body { margin: 0 }
 .page > svg { display: block }
 .command { font-family: "Courier New", "Liberation Mono", monospace; font-size: 19px }
+.poured { stroke: #fff; stroke-opacity: .5; stroke-width: 1 }
+.wrong { fill: #b5372e }
 .display { font-size: 60px }
 @media screen {
   body { background: #d5d0c6 }

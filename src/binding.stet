@@ -2,6 +2,7 @@
 import markup
 import ./booklet { Booklet }
 import ./card
+import ./cover
 import ./hints
 import ./how_to_play
 import ./page { center, margin, page_height, page_width, text, title }
@@ -32,7 +33,8 @@ fn puzzle_page(book: Booklet, at: Size) -> Html {
 
 fn drawing(book: Booklet, content: Page) -> Html {
   match content {
-    :cover => "{card.shadows}{page.heading(title, "")}"
+    // The cover defines the shadows for every page.
+    :cover => "{card.shadows}{cover.drawing(book)}"
     :how_to_play => how_to_play.drawing()
     :puzzle(at) => puzzle_page(book, at)
     :blank => ""

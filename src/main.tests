@@ -148,3 +148,12 @@ test "a booklet that can't be saved is reported, and isn't listed" with scenario
     expect read_file("books") == "This is a file.\n"
   })
 }
+
+test "a random booklet can be made again from the options on its cover" with scenarios {
+  set_time_limit(120s)
+  with_tool(() => {
+    first = run_command("--booklet 2,0,0")
+    after = first.stdout.cut_text(">--booklet ").1 else panic("the cover has no options")
+    expect run_command("--booklet {after.cut('<').0}") == first
+  })
+}

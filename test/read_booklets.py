@@ -12,6 +12,8 @@ from pathlib import Path
 from booklets import pages, run
 from sheets import having, sheets, words
 
+GRADES = ["easy", "medium", "hard"]
+
 HEADINGS = {
     "First hints": "Who pours first",
     "Second hints": "The first half of the order, from left to right",
@@ -39,14 +41,29 @@ def check_document(html):
     assert set(re.findall(r"url\((.*?)\)", html)) <= {f"#{name}" for name in ids}
 
 
-def check_other_pages(book, kinds):
-    """What's left are the dividers, each with a blank page before it only if it needs one."""
+def check_dividers(book, kinds):
+    """Each has a blank page before it only if it needs one. Returns their page numbers."""
     dividers = {kind: min(at for at in kinds if kinds[at] == kind) - 1 for kind in [*HEADINGS, "Answers"]}
     assert list(dividers.values()) == sorted(dividers.values())
     for title, at in dividers.items():
         assert at % 2 == 1 and words(book[at]) == [title, str(at)] and len(book[at]) == 2
     for at in book.keys() - kinds.keys() - {1, 2, *dividers.values()}:
         assert len(book[at]) == 0 and at + 1 in dividers.values()
+    return dividers
+
+
+def check_cover(cover, counts, first, dividers):
+    expected, at = [["How to play", "2"]], 0
+    for grade, count in zip(GRADES, counts):
+        if count == 1:
+            expected.append([f"1 {grade} puzzle", f"No. {first + at}", str(3 + at)])
+        elif count > 1:
+            expected.append([f"{count} {grade} puzzles", f"Nos. {first + at} to {first + at + count - 1}", str(3 + at)])
+        at += count
+    expected += [[title, str(page)] for title, page in dividers.items()]
+    assert [words(entry) for entry in having(cover, "entry")] == expected
+    assert words(cover)[-1] == "--booklet {},{},{} --seed {}".format(*counts, first)
+    assert not having(cover, "folio")
 
 
 def check(counts, first):
@@ -57,7 +74,7 @@ def check(counts, first):
     check_document(html)
 
     book, kinds, hints = pages(html), {}, {}
-    grades = [grade for grade, count in zip(["easy", "medium", "hard"], counts) for _ in range(count)]
+    grades = [grade for grade, count in zip(GRADES, counts) for _ in range(count)]
     for at, (grade, line) in enumerate(zip(grades, index, strict=True)):
         seed, page = first + at, 3 + at
         sheet, answer = sheets(seed, grade)
@@ -83,8 +100,8 @@ def check(counts, first):
 
     # Each page backs onto one of its neighbors, and faces the other.
     assert all(kinds.get(place + 1, kind) == kind for place, kind in kinds.items())
-    check_other_pages(book, kinds)
-    assert words(book[2])[-1] == "2" and not having(book[1], "folio")
+    check_cover(book[1], counts, first, check_dividers(book, kinds))
+    assert words(book[2])[-1] == "2"
     return index
 
 

@@ -12,33 +12,47 @@ from pathlib import Path
 # A printer can't reach the edge of the paper. This is 6 mm.
 MARGIN = 24
 
+# The first has the widths of Times. A browser may be left with any of the others.
+FONTS = ["Liberation Serif", "DejaVu Serif", "DejaVu Serif Condensed", "DejaVu Sans", "Liberation Sans"]
+
 
 def skip(reason):
     Path(os.environ["SKIP_FILE"]).write_text(reason)
     sys.exit()
 
 
-def in_browser(function, inputs):
-    """Returns what this function of paint.js gives for each input."""
+def chromium(page, *flags):
+    """Opens this HTML, and returns what the browser prints."""
     browser = shutil.which("chromium") or shutil.which("chromium-browser") or shutil.which("google-chrome")
     if not browser:
         skip("Chromium isn't installed")
 
+    # Chromium's sandbox won't start as root, and this page has only our own sheets.
+    Path("page.html").write_text(page)
+    flags = ["--headless", "--no-sandbox", "--disable-gpu", "--user-data-dir=profile", *flags]
+    return subprocess.run([browser, *flags, "page.html"], capture_output=True, timeout=600, check=True).stdout
+
+
+def in_browser(function, inputs):
+    """Returns what this function of paint.js gives for each input."""
     script = Path(__file__).with_name("paint.js").read_text()
     data = json.dumps(inputs).replace("</", "<\\/")
-    Path("page.html").write_text(f"<!doctype html><body><script>{script}report({function}, {data})</script>")
-
-    # Chromium's sandbox won't start as root, and this page has only our own sheets.
-    flags = ["--headless", "--no-sandbox", "--disable-gpu", "--user-data-dir=profile"]
-    flags += ["--virtual-time-budget=600000", "--dump-dom"]
-    page = subprocess.run([browser, *flags, "page.html"], capture_output=True, timeout=600, check=True)
-    return json.loads(html.unescape(re.search("<body>(.*)</body>", page.stdout.decode(), re.S)[1]))
+    page = f"<!doctype html><body><script>{script}report({function}, {data})</script>"
+    result = chromium(page, "--virtual-time-budget=600000", "--dump-dom").decode()
+    return json.loads(html.unescape(re.search("<body>(.*)</body>", result, re.S)[1]))
 
 
-def check_layout(texts):
+def installed_fonts():
+    fonts = [font for font, found in zip(FONTS, in_browser("isInstalled", FONTS)) if found]
+    if not fonts:
+        skip("none of the fonts is installed")
+    return fonts
+
+
+def check_layout(texts, scale=1):
     for text in texts:
         left, top, right, bottom = text["edges"]
-        assert bottom - top >= 12, f"too small: {text}"
+        assert bottom - top >= 12 * scale, f"too small: {text}"
         assert MARGIN <= left and right <= 840 - MARGIN, f"off the page: {text}"
         assert MARGIN <= top and bottom <= 1188 - MARGIN, f"off the page: {text}"
 

@@ -2,11 +2,8 @@
 """Checks that every line of a sheet fits in its place, whichever font the browser has for it."""
 from pathlib import Path
 
-from browser import check_layout, in_browser, skip
+from browser import check_layout, in_browser, installed_fonts
 from sheets import Puzzle, having, save, sheets
-
-# The first has the widths of Times. A browser may be left with any of the others.
-FONTS = ["Liberation Serif", "DejaVu Serif", "DejaVu Serif Condensed", "DejaVu Sans", "Liberation Sans"]
 
 # Between them these use every surname, and tell of every keepsake. Easy 22 has the longest line of a
 # story, hard 96 the longest reason, and the largest seed the longest heading.
@@ -16,10 +13,7 @@ SEEDS = {
     "hard": [*range(1, 8), 23, 96, 2**64 - 1],
 }
 
-fonts = [font for font, found in zip(FONTS, in_browser("isInstalled", FONTS)) if found]
-if not fonts:
-    skip("none of the fonts is installed")
-
+fonts = installed_fonts()
 paths, surnames, memories = [], set(), set()
 for grade, seeds in SEEDS.items():
     for seed in seeds:

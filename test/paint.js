@@ -30,6 +30,20 @@ function layOut(source) {
   });
 }
 
+// The same for each page of a booklet, where text may be in a group that's moved or shrunk.
+function layOutPages(source) {
+  document.body.innerHTML = source;
+  return [...document.querySelectorAll(".page > svg")].map(svg => {
+    const toPage = svg.getScreenCTM().inverse();
+    return [...svg.querySelectorAll("text")].map(text => {
+      const { left, top, right, bottom } = text.getBoundingClientRect();
+      const corners = [new DOMPoint(left, top), new DOMPoint(right, bottom)];
+      const edges = corners.map(corner => corner.matrixTransform(toPage)).flatMap(({ x, y }) => [x, y]);
+      return { words: text.textContent, edges };
+    });
+  });
+}
+
 // A font that isn't installed gives way to the next in the list, so the width depends on that one.
 function isInstalled(font) {
   const context = new OffscreenCanvas(1, 1).getContext("2d");

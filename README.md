@@ -11,6 +11,7 @@ that ended up side by side.
     tmp/whose-iron --out tmp/sheets                       # saves a random puzzle and its answer
     tmp/whose-iron --seed 7 --grade hard > tmp/puzzle.svg
     tmp/whose-iron --seed 7 --grade hard --answer > tmp/answer.svg
+    tmp/whose-iron --booklet 2,1,1 --seed 7 --out tmp/books
 
 The sheets are A4 pages in SVG. Open one in a browser and print it, on Letter paper if you like.
 The text is in Times. Where that's missing, a recent browser scales another font to fit.
@@ -23,6 +24,18 @@ Each sheet shows its number and grade, and you need both to get the same puzzle 
 | hard | 10 | 6 | Three pours: a wrong gift may fit, and so may one more after it. |
 
 A hard puzzle typically takes a third of a second to set, and now and then a few seconds.
+
+## Booklets
+`--booklet E,M,H` makes one HTML document of that many easy, medium and hard puzzles, from 1 to 60 in
+all. Their numbers run on from `--seed`, so `2,1,1` from 7 gives easy 7, easy 8, medium 9 and hard 10.
+It has a cover, a worked example, the puzzles, first hints (who pours first), second hints (the first
+half of the order) and the answers. Each puzzle says where its hints and answer are, and the cover has
+the options that make the booklet again. With `--out`, it's saved as booklet-E-M-H-SEED.html, and each
+puzzle's pages are listed.
+
+Open it in a browser and print it on A4 or Letter, on both sides if you like. Keep the blank pages, which
+make each divider fall on the front of a leaf. Sixty hard puzzles take about four seconds to set on four
+cores, and Chromium takes about a minute to get their 131 pages ready to print.
 
 ## What's proved
 These hold for every seed and grade. They're about the puzzle that was set, and stop before it's drawn.
@@ -37,6 +50,17 @@ These hold for every seed and grade. They're about the puzzle that was set, and 
 - The two gifts that are chosen for the answer's line are from different households, and their iron
   meets in a row.
 
+These hold for every booklet. They too stop before anything is drawn.
+- It has as many puzzles of each grade as were asked for, from easy to hard, with numbers that run on
+  from its seed. Each is the puzzle that its number and grade give alone.
+- The pages that are worked out for a puzzle are the ones that are given its sheet, its two hints and
+  its answer.
+- No page of puzzles, first hints, second hints or answers is next to a page of another of those kinds.
+  Each divider is an odd page, and a page is only blank if it's even and a divider follows.
+- The households that are chosen for a first hint are just the first of the answer's order, and for a
+  second hint just its first half.
+- The order that's found for the worked example fits its marks, and no other does.
+
 ## What's checked on every puzzle
 A draft that fails one of these is thrown away, and it's proved that no such draft becomes a puzzle.
 - The gifts fill the mould exactly.
@@ -47,7 +71,7 @@ A draft that fails one of these is thrown away, and it's proved that no such dra
 ## What's only tested
 - That the sheets show the puzzle that was set. test/solve_sheets.py solves 60 from their SVG alone.
   It checks every word on the puzzle sheet, with its spouts, marks and pencils, and the answer's order,
-  shading, rings, borders and reasons, and the two gifts that its line names.
+  sizes, shading, rings, borders and reasons, and the two gifts that its line names.
 - That this can be seen. test/visible_sheets.py paints both sheets of nine puzzles in Chromium. No
   text may be hidden, faint, off the page or on top of other text, and each block has to show its
   color and its lines. test/fitting_text.py checks that the text of 45 puzzles fits in each of five
@@ -60,6 +84,13 @@ A draft that fails one of these is thrown away, and it's proved that no such dra
   answer's line is about the pair with the longest border.
 - That the search for a puzzle ends, and that the solver finds an order whenever it should. It's
   compared with a plain model that tries every order.
+- That a booklet shows what was planned. test/read_booklets.py follows each puzzle of four booklets to
+  the pages that it names, compares them with the single sheets, and checks every word of the hints and
+  dividers, and the cover's contents and options. A test makes a booklet again from its cover.
+- The worked example's pictures, which test/worked_example.py solves and pours again, and the facts in
+  its captions, which are written out in src/example.tests.
+- That each page of a booklet takes one side of A4 or Letter. test/printed_booklets.py prints one to PDF
+  in Chromium, and checks that the text of another fits in five fonts. No other browser is tried.
 - The options, the saved files and the exit codes.
 
-No test judges how the scenery, figures and keepsakes look, or how a sheet comes out on paper.
+No test judges how the scenery, figures, keepsakes and cover look, or how a sheet comes out on paper.

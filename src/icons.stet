@@ -27,6 +27,16 @@ table outline(keepsake: Keepsake) -> Str {
   :stove       => "M3 10h18v11h-18zM1 8h22v2h-22zM15 0h4v8h-4zM6 13h8v5h-8zM17 14h1M17 17h1M5 21l-1 3M19 21l1 3"
   :anchor      => "M11 6h2v15q5 0 7 -4l-2 -1l5 -3q0 10 -11 11q-11 -1 -11 -11l5 3l-2 1q2 4 7 4zM7 9h10M9.5 3.5a2.5 2.5 0 1 1 5 0a2.5 2.5 0 1 1 -5 0"
   :bedstead    => "M0 5h2v19h-2zM22 11h2v13h-2zM2 16h20v4h-20zM3 16q0 -4 4 -3q2 1 2 3z"
+  :trowel      => "M0 24l5 -13l8 8zM8 16l4 -4v-2l2 -1M13 8l7 -7l3 3l-7 7z"
+  :flatiron    => "M1 22q4 -9 13 -9h8v9zM1 22h22v2h-22zM10 13.6l1 -5.6M20 13v-5M9 5h13v3h-13z"
+  :candlestick => "M10 7h4v9h-4zM7 16h10l-4 3v2l5 3h-12l5 -3v-2zM12 0q4 6 0 6t0 -6M12 6v1"
+  :scales      => "M11 2h2v20h-2zM7 22h10v2h-10zM4 7l16 -3M0 16l4 -9l4 9M4 7v9M0 16h8q-4 5 -8 0M16 13l4 -9l4 9M20 4v9M16 13h8q-4 5 -8 0"
+  :birdcage    => "M4 22v-9q0 -8 8 -8t8 8v9zM3 22h18v2h-18zM12 2v20M8 22v-9q0 -6 4 -8q4 2 4 8v9M4 13h16M12 2q0 -3 3 -1"
+  :mailbox     => "M2 15v-5q0 -4 4 -4h12q4 0 4 4v5zM6 6q4 0 4 4v5M11 15h3v9h-3zM16 11v-10h5v3h-5"
+  :signpost    => "M11 0h2v2h-2zM11 8h2v2h-2zM11 15h2v9h-2zM7 2h13l3 3l-3 3h-13zM17 10h-13l-3 2.5l3 2.5h13zM8 24h8"
+  :sundial     => "M2 9h20v3h-20zM7 9l10 -8l-2 8zM9 12h6q-2 5 1 10h-8q3 -5 1 -10zM6 22h12v2h-12z"
+  :fountain    => "M1 19h22l-2 5h-18zM11 14h2v5h-2zM6 11h12q-1 3 -6 3t-6 -3zM12 11v-10M12 7q-3 -8 -7 0q3.5 -7 7 0q3 -8 7 0q-3.5 -7 -7 0M4 12l-1 4M20 12l1 4"
+  :strongbox   => "M1 14q0 -7 5 -7h12q5 0 5 7zM1 14h22v10h-22zM6 7v17M18 7v17M10 12h4v6h-4zM12 14.5v2"
 }
 
 // Draws a keepsake with its top left corner here.

@@ -28,8 +28,29 @@ pub table Keepsake | blocks: Size | theme: Theme | noun: Str     | description: 
   stove            | 11           | :home        | "stove"       | "a cracked kitchen stove"      | "which had not gone out in a lifetime"
   anchor           | 11           | :work        | "anchor"      | "the old ferry’s anchor"       | "which held through the great flood"
   bedstead         | 12           | :home        | "bedstead"    | "four generations’ bedstead"   | "where they were all born"
+
+  // These are spares, one of each worth. They only stand in for a keepsake that's left out.
+  trowel           | 3            | :work        | "trowel"      | "a bricklayer’s first trowel"  | "which built half the chimneys in town"
+  flatiron         | 4            | :home        | "flatiron"    | "a washday flatiron"           | "which smoothed over most things"
+  candlestick      | 5            | :love        | "candlestick" | "a lopsided candlestick"       | "which made a feast of any supper"
+  scales           | 6            | :mischief    | "scales"      | "a grocer’s hopeful scales"    | "which always leaned the shop’s way"
+  birdcage         | 7            | :mischief    | "birdcage"    | "a rude parrot’s birdcage"     | "where the curate learned new words"
+  mailbox          | 8            | :love        | "mailbox"     | "a well-watched mailbox"       | "which kept every valentine a secret"
+  signpost         | 9            | :mischief    | "signpost"    | "a crooked signpost"           | "which sent strangers the pretty way"
+  sundial          | 10           | :childhood   | "sundial"     | "a schoolyard sundial"         | "which always ran slow before playtime"
+  fountain         | 11           | :love        | "fountain"    | "a courtyard fountain"         | "which was told every wish in town"
+  strongbox        | 12           | :work        | "strongbox"   | "a banker’s strongbox"         | "which mostly guarded his lunch"
 }
+
+// Towns are drawn from these. Any change to the list would change the puzzle that a seed gives.
+pub const usual: List<Keepsake> = Keepsake.all[..Int(Keepsake.trowel)]
 
 test "the spec's two keepsakes are worth what it says" {
   expect Keepsake.anvil.blocks == 7 and Keepsake.cot.blocks == 4
+}
+
+test "there's one spare of each worth" {
+  spares = Keepsake.all.filter(keepsake => not usual.has(keepsake))
+  expect spares.map(spare => spare.blocks) == [3, 4, 5, 6, 7, 8, 9, 10, 11, 12]
+  expect usual.all(keepsake => 3 <= keepsake.blocks <= 12)
 }

@@ -1,7 +1,7 @@
 // A seeded town: its mould, and the households that wait at the spouts.
 import random
 import ./casting { Gift }
-import ./keepsakes { Keepsake }
+import ./keepsakes { Keepsake, usual }
 import ./mould { Mould }
 
 pub data Household { surname: Text, keepsake: Keepsake, spout: Size }
@@ -38,7 +38,7 @@ fn pick(edit rng: random.Rng, words: [Text]) -> Text { words[rng.below(words.siz
 fn choose_iron(edit rng: random.Rng, count: HouseholdCount) -> (Mould, List<Keepsake>) {
   loop {
     mould = Mould.choose(edit rng)
-    keepsakes = rng.sample(Keepsake.all, count)
+    keepsakes = rng.sample(usual, count)
     if mould.columns() >= count and keepsakes.sum(each => each.blocks) == mould.widths.sum() {
       return (mould, keepsakes)
     }

@@ -45,6 +45,43 @@ pub table Keepsake | blocks: Size | theme: Theme | noun: Str     | description: 
 // Towns are drawn from these. Any change to the list would change the puzzle that a seed gives.
 pub const usual: List<Keepsake> = Keepsake.all[..Int(Keepsake.trowel)]
 
+// The keepsakes that can be left out, by the names that --without takes.
+pub table Unwanted | keepsake: Keepsake | spare: Keepsake {
+  anchor           | :anchor            | :fountain
+  anvil            | :anvil             | :birdcage
+  bathtub          | :tub               | :mailbox
+  bedstead         | :bedstead          | :strongbox
+  bench            | :bench             | :sundial
+  cot              | :cot               | :flatiron
+  gate             | :gate              | :signpost
+  helmet           | :helmet            | :birdcage
+  hoop             | :hoop              | :candlestick
+  horseshoe        | :horseshoe         | :trowel
+  kettle           | :kettle            | :candlestick
+  key              | :key               | :trowel
+  knocker          | :knocker           | :trowel
+  lantern          | :lantern           | :scales
+  pan              | :pan               | :candlestick
+  plow             | :plow              | :signpost
+  pot              | :pot               | :birdcage
+  pump             | :pump              | :sundial
+  shears           | :shears            | :flatiron
+  skates           | :skates            | :flatiron
+  sled             | :sled              | :scales
+  stove            | :stove             | :fountain
+  weathercock      | :weathercock       | :scales
+  wheel            | :wheel             | :mailbox
+}
+
+// The keepsake that a household brings, once the unwanted one is left out.
+pub fn Keepsake.without(self, unwanted: Unwanted) -> Keepsake {
+  claim result != unwanted.keepsake
+  claim result.blocks == @blocks
+  claim if self != unwanted.keepsake { result == self }
+
+  if self == unwanted.keepsake { unwanted.spare } else { self }
+}
+
 test "the spec's two keepsakes are worth what it says" {
   expect Keepsake.anvil.blocks == 7 and Keepsake.cot.blocks == 4
 }
@@ -53,4 +90,21 @@ test "there's one spare of each worth" {
   spares = Keepsake.all.filter(keepsake => not usual.has(keepsake))
   expect spares.map(spare => spare.blocks) == [3, 4, 5, 6, 7, 8, 9, 10, 11, 12]
   expect usual.all(keepsake => 3 <= keepsake.blocks <= 12)
+}
+
+test "each usual keepsake is left out by its own name, and a spare stands in" {
+  expect Set.of(Unwanted.all.map(unwanted => unwanted.keepsake)) == Set.of(usual)
+  for unwanted in Unwanted.all {
+    expect unwanted.keepsake.noun.ends_with(unwanted.name)
+    expect not usual.has(unwanted.spare) and unwanted.spare.blocks == unwanted.keepsake.blocks
+  }
+}
+
+test "no keepsake's words name another that could be left out" {
+  for keepsake in Keepsake.all {
+    words = "{keepsake.noun} {keepsake.description} {keepsake.memory}"
+    for other in Unwanted.all.filter(unwanted => unwanted.keepsake != keepsake) {
+      expect not words.contains(other.name)
+    }
+  }
 }

@@ -4,6 +4,7 @@ import ./casting { Casting, Gift }
 import ./deduction {
   Mark, Step, fits, is_cast_by_the_rule, is_well_reasoned, keeps_to_the_marks, solve,
 }
+import ./keepsakes { Unwanted }
 import ./neighbors { Neighbors, lie_side_by_side }
 import ./town { HouseholdCount, Town }
 
@@ -107,4 +108,15 @@ pub fn Puzzle.generate(seed: u64, grade: Grade) -> Puzzle {
   loop {
     if attempt(edit rng, grade) is some(puzzle) { return puzzle }
   }
+}
+
+// This comes after the puzzle is set, so that a sheet and its answer agree whatever either leaves
+// out.
+pub fn Puzzle.without(self, left_out: Unwanted?) -> Puzzle {
+  claim result.town == @town.without(left_out)
+  claim result.grade == @grade and result.marks == @marks
+  claim result.steps == @steps and result.pair == @pair
+  claim if left_out is none { identical(result, self) }
+
+  Puzzle { ..self, town: @town.without(left_out) }
 }

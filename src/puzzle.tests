@@ -56,6 +56,12 @@ fn describe(puzzle: Puzzle) -> Text {
   lines.join("\n")
 }
 
+test "leaving out a keepsake changes nothing else in a puzzle" {
+  puzzle = Puzzle.generate(1, :easy)
+  expect describe(puzzle.without(Unwanted.cot)) == describe(puzzle).replace("cot, 4", "flatiron, 4")
+  expect puzzle.without(Unwanted.anvil) == puzzle and puzzle.without(none) == puzzle
+}
+
 // People keep printed sheets, and ask for their answers later. If one of these three tests fails,
 // those are now wrong. test/same_puzzles.py pins many more.
 test "easy puzzle 1 is the one that has always been printed" {

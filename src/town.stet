@@ -1,7 +1,7 @@
 // A seeded town: its mould, and the households that wait at the spouts.
 import random
 import ./casting { Gift }
-import ./keepsakes { Keepsake, usual }
+import ./keepsakes { Keepsake, Unwanted, usual }
 import ./mould { Mould }
 
 pub data Household { surname: Text, keepsake: Keepsake, spout: Size }
@@ -75,6 +75,31 @@ pub fn Town.gifts(self) -> List<Gift> {
   List.filled_by(@households.size, at => {
     Gift { household: at, spout: @households[at].spout, size: @households[at].keepsake.blocks }
   })
+}
+
+pub fn Town.has(self, keepsake: Keepsake) -> Bool {
+  @households.any(household => household.keepsake == keepsake)
+}
+
+// The same town, but whoever had the unwanted keepsake brings a spare.
+pub fn Town.without(self, left_out: Unwanted?) -> Town {
+  claim if left_out is some(unwanted) { not result.has(unwanted.keepsake) }
+
+  // The puzzle can't tell the difference.
+  claim result.name == @name and result.mould == @mould and result.gifts() == @gifts()
+  claim every at, household in result.households { household.surname == @households[at].surname }
+
+  // Nobody else's keepsake changes, and nor does a town that never had it.
+  claim every at, household in @households {
+    if left_out?.keepsake != household.keepsake { result.households[at] == household }
+  }
+
+  claim if not (left_out is some(unwanted) and @has(unwanted.keepsake)) { result == self }
+
+  unwanted = left_out else return self
+  households =
+    @households.map(each => Household { ..each, keepsake: each.keepsake.without(unwanted) })
+  Town { ..self, households }
 }
 
 test "each household has its own initial, keepsake and spout" (seed: u64, count: HouseholdCount) {

@@ -23,3 +23,17 @@ test "seeds give the towns that they always have, and these use every name and k
   expect town_ends.all(end => town_starts.any(start => seen.has(start + end)))
   expect checksum == 3654791555
 }
+
+test "with a keepsake left out, each household still has one of its own" (
+  seed: u64,
+  count: HouseholdCount,
+) {
+  var rng = random.new(seed)
+  town = Town.choose(edit rng, count)
+  for unwanted in Unwanted.all {
+    spared = town.without(unwanted)
+    expect Set.of(spared.households.map(each => each.keepsake)).size == count
+    expect not spared.has(unwanted.keepsake) and spared.gifts() == town.gifts()
+    expect (spared == town) == not town.has(unwanted.keepsake)
+  }
+}

@@ -1,5 +1,6 @@
 // Chooses and sets the puzzles of a booklet.
 import parallel
+import ./keepsakes { Unwanted }
 import ./pagination { Pagination, PuzzleCount, max_puzzles }
 import ./puzzle { Grade, Puzzle }
 
@@ -40,6 +41,7 @@ fn Counts.grade_at(self, at: Size) -> Grade {
 pub type Booklet {
   pub readonly counts: Counts,
   pub readonly seed: u64,
+  pub readonly left_out: Unwanted?,
   pub readonly puzzles: List<Puzzle>,
 }
   claim @puzzles.size == @counts.easy + @counts.medium + @counts.hard
@@ -51,20 +53,26 @@ pub type Booklet {
       and (puzzle.grade == :hard) == (at >= @puzzles.size - @counts.hard)
   }
 
-pub fn Booklet.generate(counts: Counts, seed: u64) -> Booklet {
-  require counts.can_start_at(seed)
-  claim result.counts == counts and result.seed == seed
+  // Nobody in any puzzle brings the keepsake that's left out.
+  claim if @left_out is some(unwanted) {
+    every puzzle in @puzzles { not puzzle.town.has(unwanted.keepsake) }
+  }
 
-  // Each puzzle is the one that its number and grade give alone.
+pub fn Booklet.generate(counts: Counts, seed: u64, left_out: Unwanted? = none) -> Booklet {
+  require counts.can_start_at(seed)
+  claim result.counts == counts and result.seed == seed and result.left_out == left_out
+
+  // Each puzzle is the one that its number and grade give alone, with the same left out.
   claim every at, puzzle in result.puzzles {
-    identical(puzzle, Puzzle.generate(result.number(at), puzzle.grade))
+    identical(puzzle, Puzzle.generate(result.number(at), puzzle.grade).without(left_out))
   }
 
   // Sixty hard puzzles would take one core some twenty seconds.
-  puzzles =
-    parallel.filled_by(counts.total(), at => Puzzle.generate(seed + u64(at), counts.grade_at(at)))
+  puzzles = parallel.filled_by(counts.total(), at => {
+    Puzzle.generate(seed + u64(at), counts.grade_at(at)).without(left_out)
+  })
 
-  Booklet { counts, seed, puzzles }
+  Booklet { counts, seed, left_out, puzzles }
 }
 
 // The number that's printed on a puzzle, which is its seed.

@@ -97,6 +97,12 @@ fn frame() -> Html {
     """
 }
 
+fn options(book: Booklet) -> Text {
+  var line = "--booklet {book.counts} --seed {book.seed}"
+  if book.left_out is some(unwanted) { line.add(" --without {unwanted.name}") }
+  line
+}
+
 pub fn drawing(book: Booklet) -> Html {
   puzzles = book.puzzles.size.with_noun("logic puzzle", "logic puzzles")
   Html.join([
@@ -111,6 +117,6 @@ pub fn drawing(book: Booklet) -> Html {
     ),
     contents(book),
     text(center, 1090, "italic quiet middle", "These options make this booklet again"),
-    text(center, 1116, "command middle", "--booklet {book.counts} --seed {book.seed}"),
+    text(center, 1116, "command middle", options(book)),
   ])
 }

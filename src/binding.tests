@@ -1,0 +1,31 @@
+import ./booklet { Counts }
+import ./icons
+import ./keepsakes { Keepsake, Unwanted }
+
+// How many times a keepsake is drawn.
+fn pictures(html: Str, keepsake: Keepsake) -> Size {
+  icon = icons.icon(keepsake, 0, 0, 1.0).into_text()
+  html.count(icon.cut_text(" d=").1 else panic("the icon has no outline"))
+}
+
+// The worked example has the anvil, key, cot and sled. Easy 1 has the last three, and the plow.
+test "a booklet's example, puzzle and answer all have the spare in a keepsake's place" {
+  set_time_limit(120s)
+  unwanted = each(Unwanted.anvil, Unwanted.key, Unwanted.cot, Unwanted.sled, Unwanted.plow)
+  (keepsake, spare) = (unwanted.keepsake, unwanted.spare)
+  counts = Counts { easy: 1, medium: 0, hard: 0 }
+  usual = document(Booklet.generate(counts, 1))
+  spared = document(Booklet.generate(counts, 1, unwanted))
+
+  expect pictures(spared, keepsake) == 0
+    and pictures(spared, spare) == pictures(usual, keepsake) > 0
+  expect not spared.contains(keepsake.description) and not spared.contains(keepsake.memory)
+  expect spared.count(spare.description) == usual.count(keepsake.description) > 0
+  expect spared.count(spare.memory) == usual.count(keepsake.memory)
+}
+
+test "a booklet that never had the keepsake only gains the option on its cover" {
+  counts = Counts { easy: 1, medium: 0, hard: 0 }
+  expect document(Booklet.generate(counts, 1, Unwanted.bathtub))
+    == document(Booklet.generate(counts, 1)).replace("--seed 1<", "--seed 1 --without bathtub<")
+}

@@ -3,16 +3,18 @@ import cli
 import io
 import ./binding
 import ./booklet { Booklet, Counts }
+import ./keepsakes { Unwanted }
 import ./puzzle { Grade, Puzzle }
 import ./sheet
 
 // Makes a logic puzzle about casting a bell, as an A4 sheet in SVG, or a booklet of them in HTML.
 data Options {
-  seed: u64?,        // the (first) puzzle's number, which is random if you leave it out
-  grade: Grade?,     // how far ahead you must think, which is medium if you leave it out
-  answer: Bool,      // print the answer sheet, in place of the puzzle
-  booklet: Counts?,  // make a booklet of this many easy, medium and hard puzzles (1 to 60)
-  out: cli.File?,    // save both sheets, or the booklet, in this folder, in place of printing
+  seed: u64?,          // the (first) puzzle's number, which is random if you leave it out
+  grade: Grade?,       // how far ahead you must think, which is medium if you leave it out
+  answer: Bool,        // print the answer sheet, in place of the puzzle
+  booklet: Counts?,    // make a booklet of this many easy, medium and hard puzzles (1 to 60)
+  without: Unwanted?,  // leave this keepsake out
+  out: cli.File?,      // save both sheets, or the booklet, in this folder, in place of printing
 }
   where booklet is none or not answer, "--booklet has the answers too, so leave out --answer",
     booklet is none or grade is none, "--booklet sets the grades, so leave out --grade",
@@ -25,6 +27,7 @@ Options is cli.Cli {
   grade as "-g --grade",
   answer as "-a --answer",
   booklet as "--booklet E,M,H",
+  without as "--without KEEPSAKE",
   out as "-o --out FOLDER"
 }
 
@@ -44,7 +47,7 @@ fn save(folder: Path, name: Str, svg: Str) {
 }
 
 fn make_sheets(options: Options, seed: u64) {
-  puzzle = Puzzle.generate(seed, options.grade else :medium)
+  puzzle = Puzzle.generate(seed, options.grade else :medium).without(options.without)
   question = sheet.puzzle_sheet(puzzle.town, puzzle.marks, puzzle.grade, seed).svg()
   answer = sheet.answer_sheet(puzzle, seed).svg()
   if options.out is some(out) {
@@ -57,7 +60,7 @@ fn make_sheets(options: Options, seed: u64) {
 }
 
 fn make_booklet(options: Options, counts: Counts, seed: u64) {
-  book = Booklet.generate(counts, seed)
+  book = Booklet.generate(counts, seed, options.without)
   html = binding.document(book)
   if options.out is some(out) {
     io.make_folders(out.path())
@@ -77,10 +80,12 @@ fn run(options: Options) {
   }
 }
 
+fn times_given(option: Str) -> Size { Env.args().count(word => word.cut('=').0 == option) }
+
 // A grade or a seed that can't be read is refused before the rules of Options are tried. Beside
 // --booklet, the error has to name that too.
 fn naming_booklet(e: cli.Error) -> cli.Error {
-  if not Env.args().any(word => word.cut('=').0 == "--booklet") { return e }
+  if times_given("--booklet") == 0 { return e }
   match "{e.name}" {
     "--grade" => cli.invalid("whose-iron", "--booklet sets the grades, so leave out --grade")
     "--seed" => cli.invalid("whose-iron", "--booklet needs a --seed from 0 to 2^64 - 1")
@@ -89,6 +94,13 @@ fn naming_booklet(e: cli.Error) -> cli.Error {
 }
 
 fn main() -> u8 {
+  // A repeated option takes its last value, which here would let the first keepsake back in.
+  if times_given("--without") > 1 {
+    return cli.report(
+      cli.invalid("whose-iron", "--without leaves out one keepsake, so give it once")
+    )
+  }
+
   options = cli.read<Options>("whose-iron") catch e { return cli.report(naming_booklet(e)) }
   run(options) catch e { return io.report(1, "whose-iron: {e}") }
   0

@@ -157,3 +157,88 @@ test "a random booklet can be made again from the options on its cover" with sce
     expect run_command("--booklet {after.cut('<').0}") == first
   })
 }
+
+test "--without saves the sheets that it would print, under their usual names" with scenarios {
+  set_time_limit(120s)
+  (options, name) = each(
+    ("--seed 7 --grade easy --without anvil", "easy-7"),
+    ("--without bathtub --seed 7 --grade hard", "hard-7"),
+  )
+
+  with_tool(() => {
+    expect run_command("{options} --out sheets")
+      == CommandResult { stdout: "{name}-puzzle.svg\n{name}-answer.svg\n" }
+    expect read_file("sheets/{name}-puzzle.svg") == run_command(options).stdout
+    expect read_file("sheets/{name}-answer.svg") == run_command("{options} --answer").stdout
+  })
+}
+
+test "--without puts a spare on both sheets, and leaves other sheets alone" with scenarios {
+  sheet_options = each("-g easy -s 1", "-g easy -s 1 --answer")
+  with_tool(() => {
+    usual = run_command(sheet_options)
+    spared = run_command("{sheet_options} --without plow").stdout
+    expect usual.stdout.contains("a sold farm’s plow") and not usual.stdout.contains("signpost")
+    expect spared.contains("a crooked signpost") and not spared.contains("plow")
+    expect run_command("{sheet_options} --without anvil") == usual
+  })
+}
+
+test "--without is on a booklet's cover, and not in its name or its list" with scenarios {
+  set_time_limit(120s)
+  with_tool(() => {
+    expect run_command("--booklet 2,1,0 --seed 7 --without hoop --out books") == CommandResult {
+      stdout: """
+        booklet-2-1-0-7.html
+        easy 7: page 3, hints 8 and 10, answer 12
+        easy 8: page 4, hints 8 and 10, answer 13
+        medium 9: page 5, hints 8 and 10, answer 14
+
+        """,
+    }
+
+    saved = read_file("books/booklet-2-1-0-7.html") else panic("the booklet wasn't saved")
+    expect saved.contains(">--booklet 2,1,0 --seed 7 --without hoop<") and saved.count("hoop") == 1
+  })
+}
+
+test "a wrong or repeated --without is refused by name, and nothing is saved" with scenarios {
+  arguments = each(
+    "--seed 7 --without piano",
+    "--booklet 1,0,0 --seed 7 --without anvil,cot --out books",
+    "--seed 7 --grade easy --without anvil --without cot",
+    "--without anvil --without=anvil --out sheets",
+    "--booklet 1,0,0 --without anvil --without cot --out books",
+    "--without piano --without anvil",
+    "--without Anvil --out sheets",
+    "--without tub",
+    "--without trowel",
+    "--without=",
+    "--without",
+    "--without --out sheets",
+  )
+
+  with_tool(() => {
+    refused = run_command(arguments)
+    expect refused.exit_code == 2 and refused.stdout == "" and refused.stderr.contains("--without")
+    expect count_files_containing("<svg") == 0
+  })
+}
+
+test "--without changes no other error, and other options may still be repeated" with scenarios {
+  with_tool(() => {
+    refused = run_command("--answer --without anvil")
+    expect refused.exit_code == 2 and refused.stdout == "" and refused.stderr.contains("--seed")
+    expect refused == run_command("--answer")
+    expect run_command("-g easy -s 1 -s 7 --without anvil").stdout.contains("No. 7 · easy")
+  })
+}
+
+test "--help gives the names that --without takes" with scenarios {
+  names =
+    "anchor, anvil, bathtub, bedstead, bench, cot, gate, helmet, hoop, horseshoe, kettle, key, "
+      + "knocker, lantern, pan, plow, pot, pump, shears, skates, sled, stove, weathercock, wheel"
+  with_tool(() => {
+    expect run_command("--help").stdout.contains("(one of {names})\n")
+  })
+}

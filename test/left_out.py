@@ -1,0 +1,102 @@
+#!/usr/bin/env python3
+"""Leaves out each keepsake in turn, and compares every page with the one that's made without the option."""
+import functools
+import re
+import xml.etree.ElementTree as tree
+
+from booklets import pages, run
+from browser import check_layout, in_browser, installed_fonts
+from sheets import having, sheets, words
+
+NAMES = """anchor anvil bathtub bedstead bench cot gate helmet hoop horseshoe kettle key knocker lantern pan
+plow pot pump shears skates sled stove weathercock wheel""".split()
+
+
+def mentions(name, text):
+    return re.search(rf"\b{name}", text or "", re.I) is not None
+
+
+@functools.cache
+def easy_story(seed):
+    return " ".join(line.text for line in having(sheets(seed, "easy")[1], "story"))
+
+
+def first_story(name):
+    """The first easy puzzle whose answer tells of this keepsake."""
+    return next(seed for seed in range(2000) if mentions(name, easy_story(seed)))
+
+
+def listed(book):
+    """Each household's description, picture and worth."""
+    entries = [entry for page in book.values() for entry in having(page, "household")]
+    return [(words(entry)[2], having(entry, "icon")[0].get("d"), words(entry)[3]) for entry in entries]
+
+
+def check_page(name, outline, before, after):
+    """The keepsake is gone, and only its pictures, its words and its story's last line have changed."""
+    assert not any(mentions(name, text) for text in words(after))
+    assert outline not in [node.get("d") for node in after.iter()]
+    story = having(before, "story")
+    epilogue = story[2:] if any(mentions(name, line.text) for line in story) else []
+    for old, new in zip(before.iter(), after.iter(), strict=True):
+        if old.get("d") == outline:
+            assert new.get("d") and new.attrib == old.attrib | {"d": new.get("d")}
+        elif old.tag.endswith("}text") and (mentions(name, old.text) or old in epilogue):
+            assert new.text and new.attrib == old.attrib
+        else:
+            assert (new.tag, new.attrib, new.text) == (old.tag, old.attrib, old.text)
+
+    gifts = [words(entry)[2] for entry in having(after, "household")]
+    gifts += [words(turn)[3] for turn in having(after, "turn")]
+    assert len(set(gifts)) == len(gifts)
+    for line in having(after, "story")[:2]:
+        surname, noun = re.match(r"(?:The|came to rest beside the) (\w+) ([^,]+), ", line.text).groups()
+        assert any(words(turn)[2] == surname and noun in words(turn)[3] for turn in having(after, "turn"))
+
+
+def check_booklet(name, seed):
+    options = ["--booklet", "3,1,0", "--seed", str(seed)]
+    before, after = pages(run(*options)), pages(run(*options, "--without", name))
+    [outline] = {outline for description, outline, _ in listed(before) if mentions(name, description)}
+
+    # Only the cover's options name it.
+    [line] = having(after[1], "command")
+    assert line.text == " ".join([*options, "--without", name])
+    line.text = " ".join(options)
+    for old, new in zip(before.values(), after.values(), strict=True):
+        check_page(name, outline, old, new)
+    return listed(after)
+
+
+def check_sheet(name, seed, *answer):
+    """Returns the sheet, which has to be the same as the one in a booklet."""
+    alone = run("--grade", "easy", "--seed", seed, *answer, "--without", name)
+    book = pages(run("--booklet", "1,0,0", "--seed", seed, "--without", name))
+    page = book[max(book) if answer else 3]
+    [sheet] = having(page, "sheet")
+    svg = tree.fromstring(alone)
+    assert words(svg) == words(sheet)
+    assert [icon.attrib for icon in having(svg, "icon")] == [icon.attrib for icon in having(sheet, "icon")]
+    return alone
+
+
+keepsakes, singles = set(), []
+for name in NAMES:
+    seed = first_story(name)
+    print(name, seed)
+    keepsakes |= set(check_booklet(name, seed))
+    singles += [check_sheet(name, seed), check_sheet(name, seed, "--answer")]
+
+# Each of the 24 keepsakes and 10 spares has a description and a picture of its own, and one worth.
+assert len(keepsakes) == len({each[0] for each in keepsakes}) == len({each[1] for each in keepsakes}) == 34
+
+# The spares' words fit, and so does the longest line of options.
+longest = run("--booklet", "10,10,10", "--seed", 2**64 - 30, "--without", "weathercock")
+cover = longest[:longest.index("</section>")]
+for font in installed_fonts():
+    print(font)
+    style = f'text {{ font-family: "{font}" }}</style>'
+    for texts in in_browser("layOut", [svg.replace("</style>", style) for svg in singles]):
+        check_layout(texts)
+    [[texts]] = in_browser("layOutPages", [cover.replace("</style>", style)])
+    check_layout(texts, scale=0.95)  # as for every page in printed_booklets.py

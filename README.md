@@ -12,6 +12,7 @@ that ended up side by side.
     tmp/whose-iron --seed 7 --grade hard > tmp/puzzle.svg
     tmp/whose-iron --seed 7 --grade hard --answer > tmp/answer.svg
     tmp/whose-iron --booklet 2,1,1 --seed 7 --out tmp/books
+    tmp/whose-iron --booklet 2,1,1 --without anvil > tmp/booklet.html
 
 The sheets are A4 pages in SVG. Open one in a browser and print it, on Letter paper if you like.
 The text is in Times. Where that's missing, a recent browser scales another font to fit.
@@ -37,6 +38,16 @@ Open it in a browser and print it on A4 or Letter, on both sides if you like. Ke
 make each divider fall on the front of a leaf. Sixty hard puzzles take about four seconds to set on four
 cores, and Chromium takes about a minute to get their 131 pages ready to print.
 
+## Leaving out a keepsake
+`--without KEEPSAKE` keeps one keepsake off a sheet, an answer or a whole booklet, worked example
+included. Give it once, with one of these names: anchor, anvil, bathtub, bedstead, bench, cot, gate,
+helmet, hoop, horseshoe, kettle, key, knocker, lantern, pan, plow, pot, pump, shears, skates, sled,
+stove, weathercock, wheel.
+
+The household that had it brings a spare of the same worth, such as a birdcage for the anvil, so the
+puzzle and its order don't change. An answer that you print later fits either way, but give the option
+again to keep the keepsake off that too. A booklet's cover names it, at the end of its line of options.
+
 ## What's proved
 These hold for every seed and grade. They're about the puzzle that was set, and stop before it's drawn.
 - A pour fills as many blocks as the gift is worth, fills none twice, and never passes over one
@@ -49,10 +60,14 @@ These hold for every seed and grade. They're about the puzzle that was set, and 
   The wrong gifts that it lists for a step are just those that fit the marks there.
 - The two gifts that are chosen for the answer's line are from different households, and their iron
   meets in a row.
+- Once a keepsake is left out of a puzzle, no household has it. The mould, surnames, spouts, sizes,
+  marks and answer stay the same, and so do the other households' keepsakes. A town that never had it
+  doesn't change at all.
 
 These hold for every booklet. They too stop before anything is drawn.
 - It has as many puzzles of each grade as were asked for, from easy to hard, with numbers that run on
-  from its seed. Each is the puzzle that its number and grade give alone.
+  from its seed. Each is the puzzle that its number and grade give alone, with the same keepsake
+  left out, if any. No household in any of its puzzles has that keepsake.
 - The pages that are worked out for a puzzle are the ones that are given its sheet, its two hints and
   its answer.
 - No page of puzzles, first hints, second hints or answers is next to a page of another of those kinds.
@@ -91,6 +106,10 @@ A draft that fails one of these is thrown away, and it's proved that no such dra
   its captions, which are written out in src/example.tests.
 - That each page of a booklet takes one side of A4 or Letter. test/printed_booklets.py prints one to PDF
   in Chromium, and checks that the text of another fits in five fonts. No other browser is tried.
+- That a keepsake that's left out is in no picture and no words, and is out of the worked example too.
+  test/left_out.py tries all 24 names. It compares each page of a booklet with the usual one, and checks
+  that each name removes the right keepsake, that every household has one of its own, and that the
+  spares' words fit.
 - The options, the saved files and the exit codes.
 
 No test judges how the scenery, figures, keepsakes and cover look, or how a sheet comes out on paper.

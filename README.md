@@ -49,39 +49,42 @@ puzzle and its order don't change. An answer that you print later fits either wa
 again to keep the keepsake off that too. A booklet's cover names it, at the end of its line of options.
 
 ## What's proved
-These hold for every seed and grade. They're about the puzzle that was set, and stop before it's drawn.
-- A pour fills as many blocks as the gift is worth, fills none twice, and never passes over one
-  that's lower, or as low and nearer the spout, or as near and further left.
-- The answer's order pours each household's gift once and fits the marks, and no other order does.
-- The blocks that the answer gives each gift are the ones that the pouring rule fills in that order.
-  They agree with the marks, and each block of the mould belongs to just one gift.
-- The solver measures foresight rightly, for someone who reasons from the first pour onwards. At each
-  step, thinking that many pours ahead leaves one gift, and thinking any fewer leaves a rival too.
-  The wrong gifts that it lists for a step are just those that fit the marks there.
-- The two gifts that are chosen for the answer's line are from different households, and their iron
-  meets in a row.
-- Once a keepsake is left out of a puzzle, no household has it. The mould, surnames, spouts, sizes,
-  marks and answer stay the same, and so do the other households' keepsakes. A town that never had it
-  doesn't change at all.
+The proofs are about the puzzles and pages that the program works out. Reading your options, and
+everything that's drawn or written on a page, are only tested. So is that every seed gives a puzzle.
 
-These hold for every booklet. They too stop before anything is drawn.
+For every puzzle, of any seed and grade:
+- A pour fills as many blocks as the gift is worth. It takes the lowest empty blocks first, then those
+  nearest its spout, and goes left on a tie.
+- The answer's order pours each household's gift once and fits the marks, and no other order does.
+- The answer gives each gift the blocks that it really fills in that order. They agree with the marks,
+  and each block of the mould belongs to just one gift.
+- The answer is right about how many pours ahead you must think at each step, if you work from the first
+  pour onwards. Thinking that far leaves one gift, and thinking less far leaves more than one.
+- The wrong gifts that the answer lists for a step are just those that also fit the marks there.
+- The two gifts in the answer's story are from different households, and their iron meets in a row.
+- Once a keepsake is left out, no household has it, and the mould, surnames, spouts, sizes, marks, order
+  and other keepsakes stay the same. A town that never had it doesn't change. It's only tested that the
+  name you give picks the right keepsake.
+
+For every booklet:
 - It has as many puzzles of each grade as were asked for, from easy to hard, with numbers that run on
-  from its seed. Each is the puzzle that its number and grade give alone, with the same keepsake
-  left out, if any. No household in any of its puzzles has that keepsake.
-- The pages that are worked out for a puzzle are the ones that are given its sheet, its two hints and
-  its answer.
+  from its seed.
+- Each puzzle is the one that its number and grade give alone, with the same keepsake left out, if any.
+  No household in any of the puzzles has that keepsake.
+- The page numbers for a puzzle lead to its own sheet, its two hints and its answer.
 - No page of puzzles, first hints, second hints or answers is next to a page of another of those kinds.
-  Each divider is an odd page, and a page is only blank if it's even and a divider follows.
-- The households that are chosen for a first hint are just the first of the answer's order, and for a
-  second hint just its first half.
-- The order that's found for the worked example fits its marks, and no other does.
+- Each divider is an odd page, and a page is only blank if it's even and a divider follows.
+- A first hint has just the household that pours first, and a second just the first half of the order.
+- Just one order fits the worked example's marks. The order that its page shows is written by hand, and
+  it's only tested that this is the one.
 
 ## What's checked on every puzzle
-A draft that fails one of these is thrown away, and it's proved that no such draft becomes a puzzle.
+The program tries one puzzle after another, until it has one that passes these checks. It's proved that
+the puzzle it keeps has passed them.
 - The gifts fill the mould exactly.
 - It has no more marks than its grade allows.
-- It's solved without a guess, no step needs more than its grade's foresight, and at least two need
-  all of it.
+- It can be solved without a guess. No step makes you think further ahead than its grade says, and at
+  least two make you think that far.
 
 ## What's only tested
 - That the sheets show the puzzle that was set. test/solve_sheets.py solves 60 from their SVG alone.

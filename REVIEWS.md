@@ -37,3 +37,40 @@ None of these breaks a rule.
 
 I didn't reopen two gaps that the owner has settled: shortcuts from the top of the bell, and the
 default grade of `--answer`.
+
+## 2027-01-06, a second review, at eb09c70
+No bug found. I looked where the review above didn't.
+
+### What I tried
+- I solved 15,540 more puzzles from their SVG, numbered on from 500,000. Each had one order, the right
+  grade, and a story about two gifts that meet in a row. No puzzle came up twice.
+- Those had 67 shapes of bell, and in each the smooth outline holds every block. I looked at six sheets
+  with short, wide and tall bells, and at all 34 keepsakes' pictures beside their names.
+- I printed a puzzle, an answer and an 11-page booklet to PDF in Chromium, on A3, A4, A5 and Letter:
+  upright, sideways, at 150%, and with headers and backgrounds on. Each took the right number of sides.
+  Puzzle pages that are printed without the cover keep their shadows.
+- I checked the worked example's captions by hand, and viewed its page with a large minimum font size.
+- 300 booklet runs were sent a kill at about the time of their save. The file was always whole, and no
+  temporary file outlasted the next full run. An interrupt while puzzles are being set saves nothing.
+- A reader that waits 35 s gets the whole booklet, on a blocking or a non-blocking pipe. A private file
+  stays private when it's saved again, and a named pipe in a file's place is refused without hanging.
+- About 40 more command lines, such as shortened options, a pasted long dash, `--out` with its folder
+  forgotten, and a folder whose name isn't UTF-8. None dropped `--without` silently.
+
+### For the owner to decide
+None of these breaks a rule. The four points above are still open.
+1. **A hint may not reach the step where someone is stuck.** Only one gift fitted the first pour anyway
+   in 36% of 4,440 medium puzzles and 19% of 2,220 hard ones, as in medium 1, so the first hint tells
+   little. In 29 of the medium ones, neither hint covers any step that needs thinking ahead. In medium
+   500350 those steps are the fifth and sixth, and the hints stop at the fourth.
+2. **Leaving out any other keepsake keeps the anvil in every booklet.** The worked example has both the
+   late husband's anvil and the outgrown cot, and `--without` takes one name. So no seed gives a booklet
+   that's free of both. Should the example use gentler keepsakes?
+3. **A booklet can hardly be read on a screen where the browser forces dark colors.** With Chromium's
+   `--blink-settings=forceDarkModeEnabled=true`, the page turns black, but the title, rules and
+   households stay dark gray. I didn't try printing it that way.
+4. **`--out` can exit with 101, which NOTES.md doesn't list.** With standard output closed or on a full
+   disk, as in `--seed 2 --grade easy --out a > /dev/full`, it saves both sheets, says that it couldn't
+   write its output, and exits with 101. On a full disk, a booklet exits with 1.
+
+There's no other browser here, and no printer, so both remain untried.

@@ -1,6 +1,6 @@
 // These tests run the real main on a simulated machine.
 import server/scenarios {
-  CommandResult, count_files_containing, read_file, run_command, write_file,
+  CommandResult, count_files_containing, read_file, run_command, start_command, write_file,
 }
 
 fn with_tool(scene: fn()) { scenarios.run(main, autostart: false, scene) }
@@ -68,6 +68,34 @@ test "--out saves the same two sheets that would be printed" with scenarios {
     expect read_file("sheets/easy-7-puzzle.svg") == run_command("-g easy -s 7").stdout
     expect read_file("sheets/easy-7-answer.svg") == run_command("-g easy -s 7 -a").stdout
     expect run_command("-s 7 -a --out sheets").exit_code == 2
+  })
+}
+
+// Runs the tool into a pipe whose reader has gone.
+fn run_unread(arguments: Str) -> CommandResult {
+  tool = start_command(arguments)
+  tool.close_output()
+  exit_code = tool.wait_for_exit(1m) else panic("the tool didn't end")
+  CommandResult { exit_code, stdout: tool.stdout(), stderr: tool.stderr() }
+}
+
+const unread_error = "whose-iron: \"standard output\": it's closed\n"
+
+test "--out replaces an old answer, even if nobody reads the names" with scenarios {
+  with_tool(() => {
+    expect run_command("--seed 2 --grade easy --out sheets")
+      == CommandResult { stdout: "easy-2-puzzle.svg\neasy-2-answer.svg\n" }
+    expect count_files_containing("anvil") == 2
+
+    unread = run_unread("--seed 2 --grade easy --without anvil --out sheets")
+    expect count_files_containing("anvil") == 0 and count_files_containing("birdcage") == 2
+    expect unread == CommandResult { exit_code: 1, stderr: unread_error }
+  })
+}
+
+test "help that can't be printed is reported" with scenarios {
+  with_tool(() => {
+    expect run_unread("--help") == CommandResult { exit_code: 1, stderr: unread_error }
   })
 }
 

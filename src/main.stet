@@ -7,6 +7,14 @@ import ./keepsakes { Unwanted }
 import ./puzzle { Grade, Puzzle }
 import ./sheet
 
+// What's saved can't depend on standard output, since nothing is printed until the saving is over.
+claim before io.save(_, _) { io.write_stdout never called }
+
+// Only write_stdout says when it fails. Any other print dies on a closed pipe, and cli's help is one.
+claim never uses Stdout except [io.write_stdout, cli.read, cli.report]
+claim before cli.read(prints_help: prints_help) { not prints_help }
+claim before cli.report(e) { e.reason is not :help }
+
 // Makes a logic puzzle about casting a bell, as an A4 sheet in SVG, or a booklet of them in HTML.
 data Options {
   seed: u64?,          // the (first) puzzle's number, which is random if you leave it out
@@ -94,6 +102,8 @@ fn naming_booklet(e: cli.Error) -> cli.Error {
 }
 
 fn main() -> u8 {
+  claim if io.save failed _ or io.write_stdout failed _ { result == 1 }
+
   // A repeated option takes its last value, which here would let the first keepsake back in.
   if times_given("--without") > 1 {
     return cli.report(

@@ -20,6 +20,8 @@ None.
 10. The same counts, seed and `--without` always give the same booklet.
 11. A keepsake that I've left out is never pictured or spoken of, except in the cover's line of options.
 12. Without `--without`, every sheet and booklet is just as it was before there was such an option.
+13. What `--out` saves never depends on whether its names can be printed, and no failed write goes
+    unreported.
 
 ## Other rules
 - No puzzle is thrown away for having a shortcut from the top of the bell.
@@ -43,9 +45,10 @@ None.
 - A seed is from 0 to 2^64 - 1, and a random one is from 1 to 999,999.
 - `--answer` needs `--seed`, and can't be used with `--out`. Without `--grade` it's medium's answer.
 - `--out` makes its folder, saves GRADE-SEED-puzzle.svg and GRADE-SEED-answer.svg over any files with
-  those names, and prints each name once it's saved. If it's stopped in between, as by a closed pipe,
-  only the puzzle is saved.
-- The exit code is 2 for a wrong option, and 1 if a sheet or a booklet can't be written.
+  those names, and then prints the names. It stops at a save that fails, and reports that after the name
+  of any sheet that was saved.
+- The exit code is 2 for a wrong option, and 1 if a file or standard output can't be written, even for
+  `--help` or a pipe whose reader has gone. If a save and the output both fail, each gets a line.
 - `--booklet E,M,H` takes three whole numbers with a total from 1 to 60. It's refused, by an error that
   names it, with other counts, with `--answer` or any `--grade`, or if a puzzle's number would pass the
   largest seed.

@@ -10,7 +10,7 @@ import ./sheet
 // What's saved can't depend on standard output, since nothing is printed until the saving is over.
 claim before io.save(_, _) { io.write_stdout never called }
 
-// Only write_stdout says when it fails. Any other print dies on a closed pipe, and cli's help is one.
+// Only write_stdout says when it fails. Any other print, such as cli's help, dies on a closed pipe.
 claim never uses Stdout except [io.write_stdout, cli.read, cli.report]
 claim before cli.read(prints_help: prints_help) { not prints_help }
 claim before cli.report(e) { e.reason is not :help }
@@ -48,10 +48,19 @@ fn has_enough_numbers(booklet: Counts?, seed: u64?) -> Bool {
 // A random seed is short enough to copy from the sheet.
 fn random_seed() -> u64 { u64(1 + Random.below(999_999)) }
 
-// Prints the name of each file once it's saved.
-fn save(folder: Path, name: Str, svg: Str) {
-  io.save("{folder}/{name}", svg)
-  Console.print(name)
+fn report(e: io.Error) -> u8 { io.report(1, "whose-iron: {e}") }
+
+// Saves both sheets, and then prints the names of those that were saved.
+fn save_sheets(folder: Path, stem: Str, question: Str, answer: Str) {
+  (question_name, answer_name) = ("{stem}-puzzle.svg", "{stem}-answer.svg")
+  io.save("{folder}/{question_name}", question)
+  io.save("{folder}/{answer_name}", answer) catch unsaved {
+    // Only one failure can be passed on, so a second is reported here.
+    io.write_stdout("{question_name}\n") catch unprinted { _ = report(unprinted) }
+    fail unsaved
+  }
+
+  io.write_stdout("{question_name}\n{answer_name}\n")
 }
 
 fn make_sheets(options: Options, seed: u64) {
@@ -60,8 +69,7 @@ fn make_sheets(options: Options, seed: u64) {
   answer = sheet.answer_sheet(puzzle, seed).svg()
   if options.out is some(out) {
     io.make_folders(out.path())
-    save(out.path(), "{puzzle.grade.name}-{seed}-puzzle.svg", question)
-    save(out.path(), "{puzzle.grade.name}-{seed}-answer.svg", answer)
+    save_sheets(out.path(), "{puzzle.grade.name}-{seed}", question, answer)
   } else {
     io.write_stdout(if options.answer { answer } else { question })
   }
@@ -101,8 +109,15 @@ fn naming_booklet(e: cli.Error) -> cli.Error {
   }
 }
 
+fn print_help(lines: [LogLine]) -> u8 {
+  io.write_stdout(lines.map(line => "{line.unquoted()}\n").join("")) catch e { return report(e) }
+  0
+}
+
 fn main() -> u8 {
   claim if io.save failed _ or io.write_stdout failed _ { result == 1 }
+  claim after io.save(_, _) failed unsaved { report(unsaved) called }
+  claim after io.write_stdout(_) failed unprinted { report(unprinted) called }
 
   // A repeated option takes its last value, which here would let the first keepsake back in.
   if times_given("--without") > 1 {
@@ -111,7 +126,10 @@ fn main() -> u8 {
     )
   }
 
-  options = cli.read<Options>("whose-iron") catch e { return cli.report(naming_booklet(e)) }
-  run(options) catch e { return io.report(1, "whose-iron: {e}") }
+  options = cli.read<Options>("whose-iron", prints_help: false) catch e {
+    return if e.reason is :help { print_help(e.help) } else { cli.report(naming_booklet(e)) }
+  }
+
+  run(options) catch e { return report(e) }
   0
 }

@@ -99,6 +99,20 @@ test "help that can't be printed is reported" with scenarios {
   })
 }
 
+test "a sheet that can't be saved is reported, and one that was saved is named" with scenarios {
+  (options, blocked, names) = each(
+    ("--without anvil", "easy-2-answer.svg", "easy-2-puzzle.svg\n"),
+    ("", "easy-2-puzzle.svg", ""),
+  )
+
+  with_tool(() => {
+    write_file("sheets/{blocked}/keep.txt", "A folder is in the sheet's place.\n")
+    failed = run_command("--seed 2 --grade easy {options} --out sheets")
+    expect failed.exit_code == 1 and failed.stdout == names and failed.stderr.contains(blocked)
+    expect count_files_containing("<svg") == names.lines().size
+  })
+}
+
 test "a folder that can't be made is reported" with scenarios {
   with_tool(() => {
     write_file("taken", "a file")
@@ -189,6 +203,7 @@ test "a random booklet can be made again from the options on its cover" with sce
 test "--without saves the sheets that it would print, under their usual names" with scenarios {
   set_time_limit(120s)
   (options, name) = each(
+    ("--seed 2 --grade easy --without anvil", "easy-2"),
     ("--seed 7 --grade easy --without anvil", "easy-7"),
     ("--without bathtub --seed 7 --grade hard", "hard-7"),
   )

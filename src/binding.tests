@@ -29,3 +29,11 @@ test "a booklet that never had the keepsake only gains the option on its cover" 
   expect document(Booklet.generate(counts, 1, Unwanted.bathtub))
     == document(Booklet.generate(counts, 1)).replace("--seed 1<", "--seed 1 --without bathtub<")
 }
+
+test "a booklet of easy 7 is free of both the anvil and the cot" {
+  counts = Counts { easy: 1, medium: 0, hard: 0 }
+  html = document(Booklet.generate(counts, 7, each(Unwanted.cot, Unwanted.anvil)))
+  for keepsake in [Keepsake.anvil, Keepsake.cot] {
+    expect pictures(html, keepsake) == 0 and not html.contains(keepsake.description)
+  }
+}

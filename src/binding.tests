@@ -8,6 +8,12 @@ fn pictures(html: Str, keepsake: Keepsake) -> Size {
   html.count(icon.cut_text(" d=").1 else panic("the icon has no outline"))
 }
 
+fn shows(html: Str, keepsake: Keepsake) -> Bool {
+  pictures(html, keepsake) > 0
+    or html.contains(keepsake.description)
+    or html.contains(keepsake.memory)
+}
+
 // The worked example has the anvil, key, cot and sled. Easy 1 has the last three, and the plow.
 test "a booklet's example, puzzle and answer all have the spare in a keepsake's place" {
   set_time_limit(120s)
@@ -33,7 +39,16 @@ test "a booklet that never had the keepsake only gains the option on its cover" 
 test "a booklet of easy 7 is free of both the anvil and the cot" {
   counts = Counts { easy: 1, medium: 0, hard: 0 }
   html = document(Booklet.generate(counts, 7, each(Unwanted.cot, Unwanted.anvil)))
-  for keepsake in [Keepsake.anvil, Keepsake.cot] {
-    expect pictures(html, keepsake) == 0 and not html.contains(keepsake.description)
+  expect not shows(html, :anvil) and not shows(html, :cot)
+}
+
+test "only a puzzle or an answer shows any of the 24 keepsakes" (seed: u32, left_out: Unwanted?) {
+  set_time_limit(120s)
+  book = Booklet.generate(Counts { easy: 1, medium: 0, hard: 0 }, seed, left_out)
+  for number in 1..=book.pagination().last_page() {
+    content = book.pagination().page(number)
+    if content is :puzzle(_) | :answer(_) { continue }
+    svg = drawing(book, content).into_text()
+    expect keepsakes.usual.filter(keepsake => shows(svg, keepsake)) == []
   }
 }

@@ -1,6 +1,7 @@
 // The small puzzle that every booklet works through. The real rules pour it and solve it.
 import ./casting { Block, Casting, Gift }
 import ./deduction { Mark, Step, fits, solve }
+import ./keepsakes { Unwanted }
 import ./mould { Mould }
 import ./town { Household, Town }
 
@@ -14,6 +15,9 @@ pub const village = Town {
     Household { surname: "Dove", keepsake: :sled, spout: 6 },
   ],
 }
+
+// Every booklet has this town, so nobody in it brings a keepsake that might have to be left out.
+claim every unwanted: Unwanted { not village.has(unwanted.keepsake) }
 
 pub const marks: List<Mark> = [
   Mark { block: Block { row: 1, column: 3 }, household: 0 },

@@ -19,7 +19,8 @@ None.
    pours first, and a second only the first half of the order.
 10. The same counts, seed and `--without` always give the same booklet.
 11. A keepsake that I've left out is never pictured or spoken of, except in the cover's line of options.
-12. Without `--without`, every sheet and booklet is just as it was before there was such an option.
+12. Without `--without`, every sheet and booklet is just as it was before there was such an option, but
+    for the worked example's keepsakes.
 13. What `--out` saves never depends on whether its names can be printed, and no failed write goes
     unreported.
 
@@ -35,7 +36,8 @@ None.
 - A keepsake is worth the same number of blocks on every sheet, from 3 to 12.
 - `--without` changes no puzzle (rule 7). The household that had the keepsake brings a spare of the same
   worth, with its own picture, description and story. A sheet that never had it doesn't change.
-- There's one spare for each worth. It appears only as a stand-in, and can't be left out itself.
+- There's one spare for each worth. It appears only as a stand-in or in the worked example, and can't be
+  left out itself.
 - `--without` takes one of the 24 names in `--help`, in lower case. Any other name, or a second use even
   with the same name, is refused by an error that names it. Other options still take their last value.
 - `--without` isn't in a file's name, or in the lines that `--out` prints.
@@ -59,9 +61,10 @@ None.
 - The cover is page 1. Every page counts, and all but the cover and blanks show their number.
 - The cover has the contents, which give each divider's page, and the options that make the booklet again.
   Those end with `--without` and its name, if it was given.
-- The worked example is the same in every booklet, but for a keepsake that's left out. It obeys the real
-  rules and has only one order. It shows a tie going left, a gift in pieces, a gift ruled out by a mark,
-  and one that fits but can't be followed.
+- The worked example is the same in every booklet, and has none of the 24 keepsakes. Abbot brings the
+  birdcage, Birch the trowel, Crane the flatiron and Dove the scales. It obeys the real rules and has only
+  one order. It shows a tie going left, a gift in pieces, a gift ruled out by a mark, and one that fits
+  but can't be followed.
 - Hints are 20 puzzles to a page. Each has the puzzle's grade and number, and households by letter and
   surname.
 - With `--booklet`, `--out` saves only booklet-E-M-H-SEED.html. Once that's saved it prints the name, and

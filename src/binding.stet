@@ -35,7 +35,7 @@ fn drawing(book: Booklet, content: Page) -> Html {
   match content {
     // The cover defines the shadows for every page.
     :cover => "{card.shadows}{cover.drawing(book)}"
-    :how_to_play => how_to_play.drawing(book.left_out)
+    :how_to_play => how_to_play.drawing()
     :puzzle(at) => puzzle_page(book, at)
     :blank => ""
     :divider(part) => text(center, 520, "display middle", part.title)

@@ -14,19 +14,27 @@ fn shows(html: Str, keepsake: Keepsake) -> Bool {
     or html.contains(keepsake.memory)
 }
 
-// The worked example has the anvil, key, cot and sled. Easy 1 has the last three, and the plow.
-test "a booklet's example, puzzle and answer all have the spare in a keepsake's place" {
+test "a booklet's puzzle and answer both have the spare in a keepsake's place" {
   set_time_limit(120s)
-  unwanted = each(Unwanted.anvil, Unwanted.key, Unwanted.cot, Unwanted.sled, Unwanted.plow)
+  (seed, unwanted) = each(
+    (2, Unwanted.anvil),
+    (1, Unwanted.key),
+    (1, Unwanted.cot),
+    (1, Unwanted.sled),
+    (1, Unwanted.plow),
+  )
   (keepsake, spare) = (unwanted.keepsake, unwanted.spare)
   counts = Counts { easy: 1, medium: 0, hard: 0 }
-  usual = document(Booklet.generate(counts, 1))
-  spared = document(Booklet.generate(counts, 1, unwanted))
+  usual = document(Booklet.generate(counts, u64(seed)))
+  spared = document(Booklet.generate(counts, u64(seed), unwanted))
 
-  expect pictures(spared, keepsake) == 0
-    and pictures(spared, spare) == pictures(usual, keepsake) > 0
-  expect not spared.contains(keepsake.description) and not spared.contains(keepsake.memory)
-  expect spared.count(spare.description) == usual.count(keepsake.description) > 0
+  expect pictures(usual, keepsake) > 0 and usual.contains(keepsake.description)
+  expect not shows(spared, keepsake)
+
+  // The worked example may have the spare already.
+  expect pictures(spared, spare) == pictures(usual, spare) + pictures(usual, keepsake)
+  expect spared.count(spare.description)
+    == usual.count(spare.description) + usual.count(keepsake.description)
   expect spared.count(spare.memory) == usual.count(keepsake.memory)
 }
 

@@ -9,10 +9,10 @@ pub const village = Town {
   name: "Littleby",
   mould: Mould.miniature(),
   households: [
-    Household { surname: "Abbot", keepsake: :anvil, spout: 0 },
-    Household { surname: "Birch", keepsake: :key, spout: 2 },
-    Household { surname: "Crane", keepsake: :cot, spout: 4 },
-    Household { surname: "Dove", keepsake: :sled, spout: 6 },
+    Household { surname: "Abbot", keepsake: :birdcage, spout: 0 },
+    Household { surname: "Birch", keepsake: :trowel, spout: 2 },
+    Household { surname: "Crane", keepsake: :flatiron, spout: 4 },
+    Household { surname: "Dove", keepsake: :scales, spout: 6 },
   ],
 }
 

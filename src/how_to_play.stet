@@ -2,12 +2,10 @@
 import markup
 import ./example { marks, village }
 import ./figures
-import ./keepsakes { Unwanted }
 import ./layout { Layout, mouth }
 import ./page { center, margin, page_width, text }
 import ./section
 import ./sheet
-import ./town { Town }
 
 pub const title = "How to play"
 
@@ -119,14 +117,14 @@ fn picture(x: Int, y: Int, content: Html) -> Html {
 }
 
 // The puzzle as a sheet would set it, beside the rules. No other picture here shows a keepsake.
-fn setting(town: Town) -> Html {
-  people = figures.at_spouts(small, town, :waiting)
+fn setting() -> Html {
+  people = figures.at_spouts(small, village, :waiting)
   top: Html =
     "<path class='card' d='M{small.left} {small.top} l6 -18 H{small.right - 6} l6 18z'/>\n"
-  var svg = picture(margin, 192, "{top}{people}{section.marked_blocks(small, town, marks)}")
+  var svg = picture(margin, 192, "{top}{people}{section.marked_blocks(small, village, marks)}")
   left = margin + picture_width + 18
   for at, line in rules { svg.add(text(left, 150 + at * 21, "", line)) }
-  for at, household in town.households {
+  for at, household in village.households {
     svg.add(sheet.roster_entry(left, 248 + at * 43, page_width - margin - left, at, household))
   }
 
@@ -147,9 +145,9 @@ fn panel(x: Int, y: Int, shown: Panel) -> Html {
   "<g class='panel'>\n{svg}</g>\n"
 }
 
-pub fn drawing(left_out: Unwanted?) -> Html {
+pub fn drawing() -> Html {
   var svg = page.heading(title, "A small bell, worked out pour by pour")
-  svg.add(setting(village.without(left_out)))
+  svg.add(setting())
   key = "Below, the rings are the marks, and the numbers show the order in which a gift fills its blocks."
   svg.add(text(center, 448, "italic quiet middle", key))
   across = (page_width - 2 * margin - picture_width) / 2

@@ -29,7 +29,8 @@ pub table Keepsake | blocks: Size | theme: Theme | noun: Str     | description: 
   anchor           | 11           | :work        | "anchor"      | "the old ferry’s anchor"       | "which held through the great flood"
   bedstead         | 12           | :home        | "bedstead"    | "four generations’ bedstead"   | "where they were all born"
 
-  // These are spares, one of each worth. They only stand in for a keepsake that's left out.
+  // These are spares, one of each worth. They stand in for a keepsake that's left out, and are
+  // the only ones in the worked example.
   trowel           | 3            | :work        | "trowel"      | "a bricklayer’s first trowel"  | "which built half the chimneys in town"
   flatiron         | 4            | :home        | "flatiron"    | "a washday flatiron"           | "which smoothed over most things"
   candlestick      | 5            | :love        | "candlestick" | "a lopsided candlestick"       | "which made a feast of any supper"

@@ -245,6 +245,16 @@ test "--without is on a booklet's cover, and not in its name or its list" with s
   })
 }
 
+test "leaving the cot out of a saved booklet doesn't bring the anvil" with scenarios {
+  with_tool(() => {
+    expect run_command("--booklet 1,0,0 --seed 7 --without cot --out books") == CommandResult {
+      stdout: "booklet-1-0-0-7.html\neasy 7: page 3, hints 6 and 8, answer 10\n",
+    }
+
+    expect count_files_containing("birdcage") == 1 and count_files_containing("anvil") == 0
+  })
+}
+
 test "a wrong or repeated --without is refused by name, and nothing is saved" with scenarios {
   arguments = each(
     "--seed 7 --without piano",
@@ -256,6 +266,7 @@ test "a wrong or repeated --without is refused by name, and nothing is saved" wi
     "--without Anvil --out sheets",
     "--without tub",
     "--without trowel",
+    "--booklet 1,0,0 --seed 7 --without birdcage --out books",
     "--without=",
     "--without",
     "--without --out sheets",

@@ -59,6 +59,9 @@ def check_booklet(name, seed):
     before, after = pages(run(*options)), pages(run(*options, "--without", name))
     [outline] = {outline for description, outline, _ in listed(before) if mentions(name, description)}
 
+    # The worked example never had it.
+    assert tree.tostring(after[2]) == tree.tostring(before[2])
+
     # Only the cover's options name it.
     [line] = having(after[1], "command")
     assert line.text == " ".join([*options, "--without", name])

@@ -12,6 +12,12 @@ page = pages(html)[2]
 puzzle = Puzzle(setting)
 blocks, gifts, marks = puzzle.blocks, puzzle.gifts, puzzle.marks
 assert sum(size for _, size in gifts.values()) == len(blocks)
+assert [entry[1:4] for entry in puzzle.roster.values()] == [
+    ["Abbot", "a rude parrot’s birdcage", "7 blocks"],
+    ["Birch", "a bricklayer’s first trowel", "3 blocks"],
+    ["Crane", "a washday flatiron", "4 blocks"],
+    ["Dove", "a grocer’s hopeful scales", "6 blocks"],
+]
 
 tried = dict(beginnings(blocks, gifts, marks))
 assert sorted(tried) == ["", "C", "CA", "CAB", "CABD", "D"]

@@ -227,6 +227,14 @@ test "--without puts a spare on both sheets, and leaves other sheets alone" with
   })
 }
 
+test "both sheets warn that a keepsake was changed" with scenarios {
+  (options, opening) = each(("", "The bell of"), ("--answer", "The answer for"))
+  with_tool(() => {
+    printed = run_command("--seed 2 --grade easy --without anvil {options}").stdout
+    expect printed.contains(">{opening} Larkbridge · No. 2 · easy · one keepsake changed<")
+  })
+}
+
 test "--without is on a booklet's cover, and not in its name or its list" with scenarios {
   set_time_limit(120s)
   with_tool(() => {

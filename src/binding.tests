@@ -60,3 +60,19 @@ test "only a puzzle or an answer shows any of the 24 keepsakes" (seed: u32, left
     expect keepsakes.usual.filter(keepsake => shows(svg, keepsake)) == []
   }
 }
+
+test "just the sheets that lost a keepsake bear the sign, which is always the same" (
+  seed: u32,
+  unwanted: Unwanted,
+) {
+  set_time_limit(120s)
+  counts = Counts { easy: 2, medium: 0, hard: 0 }
+  (usual, spared) = (Booklet.generate(counts, seed), Booklet.generate(counts, seed, unwanted))
+  for number in 1..=usual.pagination().last_page() {
+    content = usual.pagination().page(number)
+    (before, after) = (drawing(usual, content).into_text(), drawing(spared, content).into_text())
+    signs = if shows(before, unwanted.keepsake) { 1 } else { 0 }
+    expect before.count("changed") == 0 and after.count("changed") == signs
+    expect after.count(" · easy · one keepsake changed</text>") == signs
+  }
+}

@@ -11,6 +11,8 @@ from sheets import having, sheets, words
 NAMES = """anchor anvil bathtub bedstead bench cot gate helmet hoop horseshoe kettle key knocker lantern pan
 plow pot pump shears skates sled stove weathercock wheel""".split()
 
+SIGN = " · one keepsake changed"
+
 
 def mentions(name, text):
     return re.search(rf"\b{name}", text or "", re.I) is not None
@@ -33,14 +35,20 @@ def listed(book):
 
 
 def check_page(name, outline, before, after):
-    """The keepsake is gone, and only its pictures, its words and its story's last line have changed."""
+    """The keepsake is gone, and a page that had it bears the sign.
+
+    Apart from that, only its pictures, its words and its story's last line have changed.
+    """
     assert not any(mentions(name, text) for text in words(after))
     assert outline not in [node.get("d") for node in after.iter()]
     story = having(before, "story")
     epilogue = story[2:] if any(mentions(name, line.text) for line in story) else []
+    signed = before.findall(".//{*}text")[1] if any(mentions(name, text) for text in words(before)) else None
     for old, new in zip(before.iter(), after.iter(), strict=True):
         if old.get("d") == outline:
             assert new.get("d") and new.attrib == old.attrib | {"d": new.get("d")}
+        elif old is signed:
+            assert (new.attrib, new.text) == (old.attrib, old.text + SIGN)
         elif old.tag.endswith("}text") and (mentions(name, old.text) or old in epilogue):
             assert new.text and new.attrib == old.attrib
         else:
@@ -93,7 +101,15 @@ for name in NAMES:
 # Each of the 24 keepsakes and 10 spares has a description and a picture of its own, and one worth.
 assert len(keepsakes) == len({each[0] for each in keepsakes}) == len({each[1] for each in keepsakes}) == 34
 
-# The spares' words fit, and so does the longest line of options.
+# The largest seed has the longest line under the title.
+for grade in ["easy", "medium", "hard"]:
+    usual = sheets(2**64 - 1, grade)
+    name = next(name for name in NAMES if mentions(name, " ".join(words(usual[0]))))
+    for sheet, answer in zip(usual, [[], ["--answer"]]):
+        singles.append(run("--grade", grade, "--seed", 2**64 - 1, *answer, "--without", name))
+        assert words(tree.fromstring(singles[-1]))[1] == words(sheet)[1] + SIGN
+
+# The spares' words and the sign fit, and so does the longest line of options.
 longest = run("--booklet", "10,10,10", "--seed", 2**64 - 30, "--without", "weathercock")
 cover = longest[:longest.index("</section>")]
 for font in installed_fonts():

@@ -23,6 +23,8 @@ None.
     for the worked example's keepsakes.
 13. What `--out` saves never depends on whether its names can be printed, and no failed write goes
     unreported.
+14. A sheet bears the sign "one keepsake changed" exactly when a spare stands in on it, and the sign never
+    tells what was left out.
 
 ## Other rules
 - No puzzle is thrown away for having a shortcut from the top of the bell.

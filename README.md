@@ -39,14 +39,20 @@ make each divider fall on the front of a leaf. Sixty hard puzzles take about fou
 cores, and Chromium takes about a minute to get their 131 pages ready to print.
 
 ## Leaving out a keepsake
-`--without KEEPSAKE` keeps one keepsake off a sheet, an answer or a whole booklet, worked example
-included. Give it once, with one of these names: anchor, anvil, bathtub, bedstead, bench, cot, gate,
-helmet, hoop, horseshoe, kettle, key, knocker, lantern, pan, plow, pot, pump, shears, skates, sled,
-stove, weathercock, wheel.
+`--without KEEPSAKE` keeps one keepsake off a sheet, an answer or a whole booklet. Give it once, with one
+of these names: anchor, anvil, bathtub, bedstead, bench, cot, gate, helmet, hoop, horseshoe, kettle, key,
+knocker, lantern, pan, plow, pot, pump, shears, skates, sled, stove, weathercock, wheel. The worked
+example has none of them, and is the same in every booklet.
 
 The household that had it brings a spare of the same worth, such as a birdcage for the anvil, so the
-puzzle and its order don't change. An answer that you print later fits either way, but give the option
-again to keep the keepsake off that too. A booklet's cover names it, at the end of its line of options.
+puzzle and its order don't change. A booklet's cover names what was left out, at the end of its line of
+options. Where a spare stands in, the puzzle and its answer both have a sign under the title:
+
+    The bell of Larkbridge · No. 2 · easy · one keepsake changed
+
+The sign means that the sheet was made with `--without`. **If you print its answer later, give the same
+option again,** or the keepsake will be back. The sign doesn't say which one it was, so keep a note of it.
+A sheet that never had the keepsake has no sign, and nor do the hints or the worked example.
 
 ## What's proved
 The proofs are about the puzzles and pages that the program works out. Reading your options, and

@@ -31,8 +31,10 @@ table advice(grade: Grade) -> Str {
   :hard   => "If several fit, think up to three pours ahead."
 }
 
-fn heading(subtitle: Str, grade: Grade, seed: u64) -> Html {
-  page.heading(title, "{subtitle} · No. {seed} · {grade.name}")
+fn heading(opening: Str, town: Town, grade: Grade, seed: u64) -> Html {
+  // This warns that the number and grade alone would bring a keepsake back.
+  sign = if town.has_spare() { " · one keepsake changed" } else { "" }
+  page.heading(title, "{opening} {town.name} · No. {seed} · {grade.name}{sign}")
 }
 
 // A household's letter on a square of its color.
@@ -99,7 +101,7 @@ pub fn puzzle_sheet(town: Town, marks: [Mark], grade: Grade, seed: u64) -> Sheet
   svg.add(order_boxes(town.households.size))
   Sheet {
     name: "{title}, No. {seed}",
-    heading: heading("The bell of {town.name}", grade, seed),
+    heading: heading("The bell of", town, grade, seed),
     body: svg,
   }
 }
@@ -170,7 +172,7 @@ pub fn answer_sheet(solved: Puzzle, seed: u64) -> Sheet {
   svg.add(pouring_order(town, solved.steps))
   Sheet {
     name: "{title}: the answer to No. {seed}",
-    heading: heading("The answer for {town.name}", solved.grade, seed),
+    heading: heading("The answer for", town, solved.grade, seed),
     body: svg,
   }
 }

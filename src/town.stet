@@ -81,6 +81,10 @@ pub fn Town.has(self, keepsake: Keepsake) -> Bool {
   @households.any(household => household.keepsake == keepsake)
 }
 
+pub fn Town.has_spare(self) -> Bool {
+  @households.any(household => not usual.has(household.keepsake))
+}
+
 // The same town, but whoever had the unwanted keepsake brings a spare.
 pub fn Town.without(self, left_out: Unwanted?) -> Town {
   claim if left_out is some(unwanted) { not result.has(unwanted.keepsake) }

@@ -21,16 +21,16 @@ def skip(reason):
     sys.exit()
 
 
-def chromium(page, *flags):
-    """Opens this HTML, and returns what the browser prints."""
+def chromium(page, *flags, name="page.html"):
+    """Opens this page as a file of this name, and returns what the browser prints."""
     browser = shutil.which("chromium") or shutil.which("chromium-browser") or shutil.which("google-chrome")
     if not browser:
         skip("Chromium isn't installed")
 
     # Chromium's sandbox won't start as root, and this page has only our own sheets.
-    Path("page.html").write_text(page)
+    Path(name).write_text(page)
     flags = ["--headless", "--no-sandbox", "--disable-gpu", "--user-data-dir=profile", *flags]
-    return subprocess.run([browser, *flags, "page.html"], capture_output=True, timeout=600, check=True).stdout
+    return subprocess.run([browser, *flags, name], capture_output=True, timeout=600, check=True).stdout
 
 
 def in_browser(function, inputs):

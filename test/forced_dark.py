@@ -26,5 +26,12 @@ def keeps_colors(source):
 
 assert not keeps_colors("<!doctype html><p>An ordinary page"), "these settings no longer force dark colors"
 
-for options in ["--booklet 1,0,0 --seed 2", "--seed 2 --grade easy"]:
-    assert keeps_colors(run(*options.split())), f"{options} changes color"
+# Between them, these have every kind of page and sheet, and every pencil.
+DOCUMENTS = [
+    "--booklet 1,0,0 --seed 2",
+    "--booklet 0,1,1 --seed 1 --without anvil",
+    *(f"--seed 2 --grade {grade} {answer}" for grade in ["easy", "medium", "hard"] for answer in ["", "--answer"]),
+]
+
+changed = [options for options in DOCUMENTS if not keeps_colors(run(*options.split()))]
+assert not changed, f"{len(changed)} of {len(DOCUMENTS)} change color: {changed}"

@@ -20,7 +20,7 @@ None.
 10. The same counts, seed and `--without` always give the same booklet.
 11. A keepsake that I've left out is never pictured or spoken of, except in the cover's line of options.
 12. Without `--without`, every sheet and booklet is just as it was before there was such an option, but
-    for the worked example's keepsakes.
+    for the worked example's keepsakes and the style that keeps the colors light.
 13. What `--out` saves never depends on whether its names can be printed, and no failed write goes
     unreported.
 14. A sheet bears the sign "one keepsake changed" exactly when a spare stands in on it, and the sign never
@@ -56,6 +56,7 @@ None.
 - `--booklet E,M,H` takes three whole numbers with a total from 1 to 60. It's refused, by an error that
   names it, with other counts, with `--answer` or any `--grade`, or if a puzzle's number would pass the
   largest seed.
+- Every page and sheet keeps its usual colors when Chromium forces dark ones.
 - A booklet is one HTML document with no scripts, and each page prints on one side of A4 or Letter.
 - Its pages are the cover, how to play, the puzzles, first hints, second hints and the answers. The last
   three parts each begin with a divider, which has only its title and page number. That's always an odd

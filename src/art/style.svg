@@ -1,4 +1,6 @@
 <style>
+/* A browser that forces dark colors would blacken the paper and the card, and leave the text dark. */
+:root { color-scheme: only light }
 @page { margin: 0 }
 @media print { svg { width: 100%; height: 100% } }
 text { font-family: "Times New Roman", "Liberation Serif", Times, serif; font-size: 16px; fill: #33302b }

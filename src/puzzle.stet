@@ -79,7 +79,7 @@ fn is_fair(start: Casting, marks: [Mark], grade: Grade) -> Bool {
 
 // Returns none if this town and order don't make a puzzle of the grade.
 fn attempt(edit rng: random.Rng, grade: Grade) -> Puzzle? {
-  claim if result is some(puzzle) { puzzle.grade == grade }
+  claim if result is some(puzzle) { puzzle.grade == grade and not puzzle.town.has_spare() }
 
   town = Town.choose(edit rng, grade.households)
   start = Casting.start(town.mould.blocks(), town.gifts()) else panic("the gifts fill the mould")
@@ -103,6 +103,7 @@ fn attempt(edit rng: random.Rng, grade: Grade) -> Puzzle? {
 
 pub fn Puzzle.generate(seed: u64, grade: Grade) -> Puzzle {
   claim result.grade == grade
+  claim not result.town.has_spare()
 
   var rng = random.stream(seed, Int(grade))
   loop {

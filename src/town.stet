@@ -36,6 +36,8 @@ fn pick(edit rng: random.Rng, words: [Text]) -> Text { words[rng.below(words.siz
 // Draws moulds and keepsakes until the iron happens to fill the mould exactly. That way a keepsake
 // is worth the same on every sheet.
 fn choose_iron(edit rng: random.Rng, count: HouseholdCount) -> (Mould, List<Keepsake>) {
+  claim every keepsake in result.1 { usual.has(keepsake) }
+
   loop {
     mould = Mould.choose(edit rng)
     keepsakes = rng.sample(usual, count)
@@ -46,6 +48,8 @@ fn choose_iron(edit rng: random.Rng, count: HouseholdCount) -> (Mould, List<Keep
 }
 
 pub fn Town.choose(edit rng: random.Rng, count: HouseholdCount) -> Town {
+  claim not result.has_spare()
+
   (mould, keepsakes) = choose_iron(edit rng, count)
   spouts = rng.sample(List.filled_by(mould.columns(), column => column), count).sorted()
   var households = List<Household>()
@@ -99,6 +103,11 @@ pub fn Town.without(self, left_out: Unwanted?) -> Town {
   }
 
   claim if not (left_out is some(unwanted) and @has(unwanted.keepsake)) { result == self }
+
+  // A spare comes in just when a keepsake goes out.
+  claim if not @has_spare() {
+    result.has_spare() == (left_out is some(unwanted) and @has(unwanted.keepsake))
+  }
 
   unwanted = left_out else return self
   households =

@@ -35,8 +35,9 @@ the options that make the booklet again. With `--out`, it's saved as booklet-E-M
 puzzle's pages are listed.
 
 Open it in a browser and print it on A4 or Letter, on both sides if you like. Keep the blank pages, which
-make each divider fall on the front of a leaf. Sixty hard puzzles take about four seconds to set on four
-cores, and Chromium takes about a minute to get their 131 pages ready to print.
+make each divider fall on the front of a leaf. Sixty hard puzzles take four to nine seconds to set on four
+cores. Allow about two minutes for Chromium to get their 131 pages ready to print, because of the soft
+shadows. It has taken from 66 to 105 seconds, and makes a PDF of about 45 MB.
 
 ## Leaving out a keepsake
 `--without KEEPSAKE` keeps one keepsake off a sheet, an answer or a whole booklet. Give it once, with one

@@ -38,6 +38,7 @@ None.
 - A keepsake is worth the same number of blocks on every sheet, from 3 to 12.
 - `--without` changes no puzzle (rule 7). The household that had the keepsake brings a spare of the same
   worth, with its own picture, description and story. A sheet that never had it doesn't change.
+- The cathedral's round window and the surname Applegate aren't keepsakes, so `--without` leaves them.
 - There's one spare for each worth. It appears only as a stand-in or in the worked example, and can't be
   left out itself.
 - `--without` takes one of the 24 names in `--help`, in lower case. Any other name, or a second use even

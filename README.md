@@ -17,6 +17,12 @@ that ended up side by side.
 The sheets are A4 pages in SVG. Open one in a browser and print it, on Letter paper if you like.
 The text is in Times. Where that's missing, a recent browser scales another font to fit.
 Each sheet shows its number and grade, and you need both to get the same puzzle or its answer later.
+Sheets and booklets keep their usual colors when Chromium forces dark ones with
+`--blink-settings=forceDarkModeEnabled=true,preferredColorScheme=0`. Other ways of forcing colors aren't
+tried.
+
+`--out` saves both sheets before it prints their names, so they're saved whatever becomes of standard
+output. A run that can't save a file or write its output says so on standard error, and exits with 1.
 
 | Grade | Households | Marks, at most | How far ahead you must think |
 |-|-|-|-|
@@ -56,8 +62,9 @@ option again,** or the keepsake will be back. The sign doesn't say which one it 
 A sheet that never had the keepsake has no sign, and nor do the hints or the worked example.
 
 ## What's proved
-The proofs are about the puzzles and pages that the program works out. Reading your options, and
-everything that's drawn or written on a page, are only tested. So is that every seed gives a puzzle.
+The proofs are about the puzzles and pages that the program works out, and about how it saves and prints
+them. Reading your options, and everything that's drawn or written on a page, are only tested. So is that
+every seed gives a puzzle.
 
 For every puzzle, of any seed and grade:
 - A pour fills as many blocks as the gift is worth. It takes the lowest empty blocks first, then those
@@ -72,6 +79,8 @@ For every puzzle, of any seed and grade:
 - Once a keepsake is left out, no household has it, and the mould, surnames, spouts, sizes, marks, order
   and other keepsakes stay the same. A town that never had it doesn't change. It's only tested that the
   name you give picks the right keepsake.
+- A household has a spare exactly when a keepsake was taken out of that puzzle. The sign that says so is
+  only tested.
 
 For every booklet:
 - It has as many puzzles of each grade as were asked for, from easy to hard, with numbers that run on
@@ -84,6 +93,12 @@ For every booklet:
 - A first hint has just the household that pours first, and a second just the first half of the order.
 - Just one order fits the worked example's marks. The order that its page shows is written by hand, and
   it's only tested that this is the one.
+- No household in the worked example has a keepsake that `--without` can name.
+
+For every run:
+- Nothing is written to standard output until all the saving is over.
+- Each save or write to standard output that fails is handed to the code that reports errors, and the exit
+  code is then 1. That both sheets get saved, and that the names and errors appear, is only tested.
 
 ## What's checked on every puzzle
 The program tries one puzzle after another, until it has one that passes these checks. It's proved that
@@ -116,10 +131,13 @@ the puzzle it keeps has passed them.
   its captions, which are written out in src/example.tests.
 - That each page of a booklet takes one side of A4 or Letter. test/printed_booklets.py prints one to PDF
   in Chromium, and checks that the text of another fits in five fonts. No other browser is tried.
-- That a keepsake that's left out is in no picture and no words, and is out of the worked example too.
-  test/left_out.py tries all 24 names. It compares each page of a booklet with the usual one, and checks
-  that each name removes the right keepsake, that every household has one of its own, and that the
-  spares' words fit.
-- The options, the saved files and the exit codes.
+- That a keepsake that's left out is in no picture and no words, and that just the sheets that had it
+  bear the sign. test/left_out.py tries all 24 names. It compares each page of a booklet with the usual
+  one, and checks that each name removes the right keepsake, that every household has one of its own,
+  that the spares' words fit, and that the sign fits with the largest seed.
+- That forced dark colors change nothing. test/forced_dark.py compares Chromium's screenshots of two
+  booklets and six sheets, pixel for pixel.
+- The options, the saved files and the exit codes. test/lost_output.py runs each kind of command with its
+  output unread, closed, read-only or on a full disk.
 
 No test judges how the scenery, figures, keepsakes and cover look, or how a sheet comes out on paper.

@@ -71,6 +71,14 @@ test "--out saves the same two sheets that would be printed" with scenarios {
   })
 }
 
+test "--answer is refused beside --out, and nothing is saved" with scenarios {
+  with_tool(() => {
+    refused = run_command("--seed 7 --answer --out sheets")
+    expect refused.exit_code == 2 and refused.stdout == "" and refused.stderr.contains("--answer")
+    expect count_files_containing("<svg") == 0
+  })
+}
+
 // Runs the tool into a pipe whose reader has gone.
 fn run_unread(arguments: Str) -> CommandResult {
   tool = start_command(arguments)
@@ -171,6 +179,7 @@ test "a wrong booklet is refused by name, and nothing is saved" with scenarios {
     "2,1,1 --grade fiendish",
     "2,1,1 -g fiendish",
     "1,0,0 -s 18446744073709551616",
+    "1,0,0 --seed 18446744073709551616",
     "2,1,1 --answer",
     "2,1,1 --answer --seed 7 --out books",
   )
@@ -183,6 +192,15 @@ test "a wrong booklet is refused by name, and nothing is saved" with scenarios {
 }
 
 test "a booklet that can't be saved is reported, and isn't listed" with scenarios {
+  with_tool(() => {
+    write_file("books/booklet-1-0-0-7.html/keep.txt", "A folder is in the booklet's place.\n")
+    failed = run_command("--booklet 1,0,0 --seed 7 --out books")
+    expect failed.exit_code == 1 and failed.stdout == ""
+    expect failed.stderr.contains("booklet-1-0-0-7.html") and count_files_containing("<svg") == 0
+  })
+}
+
+test "a booklet's folder that can't be made is reported" with scenarios {
   with_tool(() => {
     write_file("books", "This is a file.\n")
     failed = run_command("--booklet 1,0,0 --seed 7 --out books")
@@ -273,6 +291,8 @@ test "a wrong or repeated --without is refused by name, and nothing is saved" wi
     "--without piano --without anvil",
     "--without Anvil --out sheets",
     "--without tub",
+    "--seed 7 --without tub",
+    "--seed 7 --without anvil --without=anvil",
     "--without trowel",
     "--booklet 1,0,0 --seed 7 --without birdcage --out books",
     "--without=",
@@ -302,5 +322,51 @@ test "--help gives the names that --without takes" with scenarios {
       + "knocker, lantern, pan, plow, pot, pump, shears, skates, sled, stove, weathercock, wheel"
   with_tool(() => {
     expect run_command("--help").stdout.contains("(one of {names})\n")
+  })
+}
+
+test "--out makes nested folders, and names the sheets by the seed's last value" with scenarios {
+  set_time_limit(120s)
+  with_tool(() => {
+    expect run_command("-s 1 -s 007 -o term/week/sheets")
+      == CommandResult { stdout: "medium-7-puzzle.svg\nmedium-7-answer.svg\n" }
+    expect read_file("term/week/sheets/medium-7-puzzle.svg") == run_command("-s 7").stdout
+    expect read_file("term/week/sheets/medium-7-answer.svg") == run_command("-s 7 -a").stdout
+  })
+}
+
+test "a booklet's name has its counts without leading zeros" with scenarios {
+  set_time_limit(120s)
+  options = "--booklet=00,02,0 --seed=5 --without=bathtub"
+  with_tool(() => {
+    expect run_command("{options} --out=books") == CommandResult {
+      stdout: """
+        booklet-0-2-0-5.html
+        medium 5: page 3, hints 6 and 8, answer 10
+        medium 6: page 4, hints 6 and 8, answer 11
+
+        """,
+    }
+
+    expect read_file("books/booklet-0-2-0-5.html") == run_command(options).stdout
+  })
+}
+
+test "a command line with two faults is refused for the first that's checked" with scenarios {
+  (arguments, reason) = each(
+    ("--help --without anvil --without cot", "--without leaves out one keepsake, so give it once"),
+    ("--booklet 1,0,0 -g x -s x", "--booklet needs a --seed from 0 to 2^64 - 1"),
+    ("--booklet 1,0,0 -a -g x", "--booklet sets the grades, so leave out --grade"),
+    ("--booklet 1,0,0 -a -g easy", "--booklet has the answers too, so leave out --answer"),
+    (
+      "--booklet 2,0,0 -s {u64.max_value()} -g easy",
+      "--booklet sets the grades, so leave out --grade",
+    ),
+    ("--answer --out sheets", "--answer needs the puzzle's --seed"),
+  )
+
+  with_tool(() => {
+    expect run_command(arguments)
+      == CommandResult { exit_code: 2, stderr: "whose-iron: {reason} (see --help)\n" }
   })
 }

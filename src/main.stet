@@ -3,8 +3,8 @@ import cli
 import io
 import ./binding
 import ./booklet { Booklet, Counts }
-import ./keepsakes { Unwanted }
-import ./puzzle { Grade, Puzzle }
+import ./command_line { Options, program_name }
+import ./puzzle { Puzzle }
 import ./sheet
 
 // What's saved can't depend on standard output, since nothing is printed until the saving is over.
@@ -15,40 +15,10 @@ claim never uses Stdout except [io.write_stdout, cli.read, cli.report]
 claim before cli.read(prints_help: prints_help) { not prints_help }
 claim before cli.report(e) { e.reason is not :help }
 
-// Makes a logic puzzle about casting a bell, as an A4 sheet in SVG, or a booklet of them in HTML.
-data Options {
-  seed: u64?,          // the (first) puzzle's number, which is random if you leave it out
-  grade: Grade?,       // how far ahead you must think, which is medium if you leave it out
-  answer: Bool,        // print the answer sheet, in place of the puzzle
-  booklet: Counts?,    // make a booklet of this many easy, medium and hard puzzles (1 to 60)
-  without: Unwanted?,  // leave this keepsake out
-  out: cli.File?,      // save both sheets, or the booklet, in this folder, in place of printing
-}
-  where booklet is none or not answer, "--booklet has the answers too, so leave out --answer",
-    booklet is none or grade is none, "--booklet sets the grades, so leave out --grade",
-    has_enough_numbers(booklet, seed), "--booklet would pass the largest seed, so lower --seed",
-    not answer or seed is not none, "--answer needs the puzzle's --seed",
-    not answer or out is none, "--out saves the answer too, so leave out --answer"
-
-Options is cli.Cli {
-  seed as "-s --seed N",
-  grade as "-g --grade",
-  answer as "-a --answer",
-  booklet as "--booklet E,M,H",
-  without as "--without KEEPSAKE",
-  out as "-o --out FOLDER"
-}
-
-// A random seed is far below the largest.
-fn has_enough_numbers(booklet: Counts?, seed: u64?) -> Bool {
-  (some(counts), some(first)) = (booklet, seed) else return true
-  counts.can_start_at(first)
-}
-
 // A random seed is short enough to copy from the sheet.
 fn random_seed() -> u64 { u64(1 + Random.below(999_999)) }
 
-fn report(e: io.Error) -> u8 { io.report(1, "whose-iron: {e}") }
+fn report(e: io.Error) -> u8 { io.report(1, "{program_name}: {e}") }
 
 // Saves both sheets, and then prints the names of those that were saved.
 fn save_sheets(folder: Path, stem: Str, question: Str, answer: Str) {
@@ -96,19 +66,6 @@ fn run(options: Options) {
   }
 }
 
-fn times_given(option: Str) -> Size { Env.args().count(word => word.cut('=').0 == option) }
-
-// A grade or a seed that can't be read is refused before the rules of Options are tried. Beside
-// --booklet, the error has to name that too.
-fn naming_booklet(e: cli.Error) -> cli.Error {
-  if times_given("--booklet") == 0 { return e }
-  match "{e.name}" {
-    "--grade" => cli.invalid("whose-iron", "--booklet sets the grades, so leave out --grade")
-    "--seed" => cli.invalid("whose-iron", "--booklet needs a --seed from 0 to 2^64 - 1")
-    else => e
-  }
-}
-
 fn print_help(lines: [LogLine]) -> u8 {
   io.write_stdout(lines.map(line => "{line.unquoted()}\n").join("")) catch e { return report(e) }
   0
@@ -119,15 +76,8 @@ fn main() -> u8 {
   claim after io.save(_, _) failed unsaved { report(unsaved) called }
   claim after io.write_stdout(_) failed unprinted { report(unprinted) called }
 
-  // A repeated option takes its last value, which here would let the first keepsake back in.
-  if times_given("--without") > 1 {
-    return cli.report(
-      cli.invalid("whose-iron", "--without leaves out one keepsake, so give it once")
-    )
-  }
-
-  options = cli.read<Options>("whose-iron", prints_help: false) catch e {
-    return if e.reason is :help { print_help(e.help) } else { cli.report(naming_booklet(e)) }
+  options = command_line.read() catch e {
+    return if e.reason is :help { print_help(e.help) } else { cli.report(e) }
   }
 
   run(options) catch e { return report(e) }

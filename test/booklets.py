@@ -1,12 +1,6 @@
-"""Has the built program make booklets, and reads them for the scripts beside this file."""
-import os
+"""Reads a booklet's pages for the scripts beside this file."""
 import re
-import subprocess
 import xml.etree.ElementTree as tree
-
-
-def run(*arguments):
-    return subprocess.check_output([os.environ["PROGRAM"], *map(str, arguments)], text=True)
 
 
 def page_sources(html):

@@ -1,9 +1,7 @@
 #!/usr/bin/env python3
 """Checks that every line of a sheet fits in its place, whichever font the browser has for it."""
-from pathlib import Path
-
 from browser import check_layout, in_browser, installed_fonts
-from sheets import Puzzle, having, save, sheets
+from sheets import Puzzle, having, parse, save
 
 # Between them these use every surname, and tell of every keepsake. Easy 22 has the longest line of a
 # story, hard 96 the longest reason, and the largest seed the longest heading.
@@ -14,11 +12,12 @@ SEEDS = {
 }
 
 fonts = installed_fonts()
-paths, surnames, memories = [], set(), set()
+sources, surnames, memories = [], set(), set()
 for grade, seeds in SEEDS.items():
     for seed in seeds:
-        paths += save(seed, grade)
-        sheet, answer = sheets(seed, grade)
+        saved = save(seed, grade)
+        sources += saved
+        sheet, answer = parse(saved)
         surnames |= {entry[1] for entry in Puzzle(sheet).roster.values()}
         memories |= {line.text.split(", ", 1)[1][:-1] for line in having(answer, "story")[:2]}
 
@@ -28,5 +27,5 @@ assert len(surnames) == 60, f"only {len(surnames)} surnames are on a sheet"
 for font in fonts:
     print(font)
     style = f'text {{ font-family: "{font}" }}</style>'
-    for texts in in_browser("layOut", [Path(path).read_text().replace("</style>", style) for path in paths]):
+    for texts in in_browser("layOut", [source.replace("</style>", style) for source in sources]):
         check_layout(texts)

@@ -2,8 +2,9 @@
 """Checks that pages look just the same when Chromium forces dark colors."""
 from pathlib import Path
 
-from booklets import page_sources, run
+from booklets import page_sources
 from browser import chromium
+from program import run
 
 DARK = "--blink-settings=forceDarkModeEnabled=true,preferredColorScheme=0"
 

@@ -4,9 +4,10 @@ import functools
 import re
 import xml.etree.ElementTree as tree
 
-from booklets import pages, run
+from booklets import pages
 from browser import check_layout, in_browser, installed_fonts
-from sheets import having, sheets, words
+from program import run
+from sheets import having, parse, save, sheets, words
 
 NAMES = """anchor anvil bathtub bedstead bench cot gate helmet hoop horseshoe kettle key knocker lantern pan
 plow pot pump shears skates sled stove weathercock wheel""".split()
@@ -79,16 +80,15 @@ def check_booklet(name, seed):
     return listed(after)
 
 
-def check_sheet(name, seed, *answer):
-    """Returns the sheet, which has to be the same as the one in a booklet."""
-    alone = run("--grade", "easy", "--seed", seed, *answer, "--without", name)
+def check_sheets(name, seed):
+    """Returns the puzzle sheet and its answer, which have to be the same as those in a booklet."""
+    sources = save(seed, "easy", without=name)
     book = pages(run("--booklet", "1,0,0", "--seed", seed, "--without", name))
-    page = book[max(book) if answer else 3]
-    [sheet] = having(page, "sheet")
-    svg = tree.fromstring(alone)
-    assert words(svg) == words(sheet)
-    assert [icon.attrib for icon in having(svg, "icon")] == [icon.attrib for icon in having(sheet, "icon")]
-    return alone
+    for alone, page in zip(parse(sources), [book[3], book[max(book)]], strict=True):
+        [bound] = having(page, "sheet")
+        assert words(alone) == words(bound)
+        assert [icon.attrib for icon in having(alone, "icon")] == [icon.attrib for icon in having(bound, "icon")]
+    return sources
 
 
 keepsakes, singles = set(), []
@@ -96,7 +96,7 @@ for name in NAMES:
     seed = first_story(name)
     print(name, seed)
     keepsakes |= set(check_booklet(name, seed))
-    singles += [check_sheet(name, seed), check_sheet(name, seed, "--answer")]
+    singles += check_sheets(name, seed)
 
 # Each of the 24 keepsakes and 10 spares has a description and a picture of its own, and one worth.
 assert len(keepsakes) == len({each[0] for each in keepsakes}) == len({each[1] for each in keepsakes}) == 34
@@ -105,9 +105,10 @@ assert len(keepsakes) == len({each[0] for each in keepsakes}) == len({each[1] fo
 for grade in ["easy", "medium", "hard"]:
     usual = sheets(2**64 - 1, grade)
     name = next(name for name in NAMES if mentions(name, " ".join(words(usual[0]))))
-    for sheet, answer in zip(usual, [[], ["--answer"]]):
-        singles.append(run("--grade", grade, "--seed", 2**64 - 1, *answer, "--without", name))
-        assert words(tree.fromstring(singles[-1]))[1] == words(sheet)[1] + SIGN
+    sources = save(2**64 - 1, grade, without=name)
+    singles += sources
+    for before, after in zip(usual, parse(sources), strict=True):
+        assert words(after)[1] == words(before)[1] + SIGN
 
 # The spares' words and the sign fit, and so does the longest line of options.
 longest = run("--booklet", "10,10,10", "--seed", 2**64 - 30, "--without", "weathercock")

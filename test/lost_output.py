@@ -7,6 +7,8 @@ import subprocess
 import time
 from pathlib import Path
 
+from program import command
+
 SHEETS = "--seed 2 --grade easy --without anvil"
 BOOKLET = "--booklet 1,0,0 --seed 2"
 PUZZLE, ANSWER = "easy-2-puzzle.svg", "easy-2-answer.svg"
@@ -39,10 +41,6 @@ if os.path.exists("/dev/full"):
     FAULTS["full"] = lambda: os.dup2(os.open("/dev/full", os.O_WRONLY), 1)
 
 
-def command(options):
-    return [os.environ["PROGRAM"], *options.split()]
-
-
 def saved():
     return {path.name: path.read_bytes() for path in Path("out").glob("*") if path.is_file()}
 
@@ -52,7 +50,7 @@ def run(options, blocked=None, fault=None):
     shutil.rmtree("out", ignore_errors=True)
     if blocked:
         Path("out", blocked).mkdir(parents=True)
-    return subprocess.run(command(options), capture_output=True, text=True, preexec_fn=fault), saved()
+    return subprocess.run(command(*options.split()), capture_output=True, text=True, preexec_fn=fault), saved()
 
 
 def check_faults(options, blocked):
@@ -85,7 +83,7 @@ def check_stalled_reader():
             os.write(writer, b".")
     os.set_blocking(writer, True)
 
-    with subprocess.Popen(command(f"{SHEETS} --out out"), stdout=writer) as tool, open(reader) as pipe:
+    with subprocess.Popen(command(*SHEETS.split(), "--out", "out"), stdout=writer) as tool, open(reader) as pipe:
         os.close(writer)
         deadline = time.monotonic() + 60
         while not Path("out", ANSWER).exists():

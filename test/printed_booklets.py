@@ -8,8 +8,9 @@ import sys
 import zlib
 from pathlib import Path
 
-from booklets import pages, run
+from booklets import pages
 from browser import check_layout, chromium, in_browser, installed_fonts
+from program import run
 from sheets import words
 
 # Each paper's size in points.

@@ -5,11 +5,11 @@ solve_sheets.py checks that a single sheet's answer is right.
 """
 import os
 import re
-import subprocess
 import xml.etree.ElementTree as tree
 from pathlib import Path
 
-from booklets import pages, run
+from booklets import pages
+from program import run
 from sheets import having, sheets, words
 
 GRADES = ["easy", "medium", "hard"]
@@ -119,9 +119,3 @@ assert check((50, 10, 0), 100) == [
     f"hints {64 + at // 20} and {68 + at // 20}, answer {72 + at}"
     for at in range(60)
 ]
-
-# The list of puzzles is a write too.
-if os.path.exists("/dev/full"):
-    with open("/dev/full", "w") as full:
-        for out in [[], ["--out", "books"]]:
-            assert subprocess.run([os.environ["PROGRAM"], "--booklet", "1,0,0", *out], stdout=full).returncode == 1

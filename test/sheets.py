@@ -1,17 +1,22 @@
 """Has the built program save its sheets, and reads them for the scripts beside this file."""
-import os
-import subprocess
 import xml.etree.ElementTree as tree
+from pathlib import Path
+
+from program import run
 
 
-def save(seed, grade):
-    """Returns the paths of the puzzle sheet and its answer."""
-    command = [os.environ["PROGRAM"], "--seed", str(seed), "--grade", grade, "--out", "sheets"]
-    return [f"sheets/{name}" for name in subprocess.check_output(command, text=True).split()]
+def save(seed, grade, without=None):
+    """Returns the SVG of the puzzle sheet and of its answer, as they were saved."""
+    options = ["--seed", seed, "--grade", grade, *(["--without", without] if without else [])]
+    return [Path("sheets", name).read_text() for name in run(*options, "--out", "sheets").split()]
+
+
+def parse(sources):
+    return [tree.fromstring(source) for source in sources]
 
 
 def sheets(seed, grade):
-    return [tree.parse(path).getroot() for path in save(seed, grade)]
+    return parse(save(seed, grade))
 
 
 def having(svg, name):

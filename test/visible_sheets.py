@@ -4,11 +4,9 @@
 It takes the number of seeds to try for each grade.
 """
 import sys
-import xml.etree.ElementTree as tree
-from pathlib import Path
 
 from browser import check_layout, in_browser
-from sheets import Puzzle, having, letters, middle, save
+from sheets import Puzzle, having, letters, middle, parse, save
 
 WHITE = "#ffffff"
 
@@ -56,13 +54,16 @@ def check_color(point, expected, seen):
 def check_sheets(grade, seeds, style=""):
     cases = []
     for seed in seeds:
-        paths = save(seed, grade)
-        cases += zip(paths, expected_colors(*(tree.parse(path).getroot() for path in paths)))
+        sources = save(seed, grade)
+        names = [f"{grade} {seed} puzzle", f"{grade} {seed} answer"]
+        cases += zip(names, sources, expected_colors(*parse(sources)))
 
-    sources = [Path(path).read_text().replace("</style>", f"{style}</style>") for path, _ in cases]
-    jobs = [{"source": source, "points": [at for at, _ in colors]} for source, (_, colors) in zip(sources, cases)]
-    for (path, colors), result in zip(cases, in_browser("measure", jobs), strict=True):
-        print(path, style)
+    jobs = [
+        {"source": source.replace("</style>", f"{style}</style>"), "points": [at for at, _ in colors]}
+        for _, source, colors in cases
+    ]
+    for (name, _, colors), result in zip(cases, in_browser("measure", jobs), strict=True):
+        print(name, style)
         check_layout(result["texts"])
         for text in result["texts"]:
             assert text["seen"] == text["drawn"] > 0, f"hidden or faint: {text}"

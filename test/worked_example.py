@@ -1,6 +1,7 @@
 #!/usr/bin/env python3
 """Solves the booklet's example from its first picture, and checks each of the others against that."""
-from booklets import page_sources, pages, run
+from booklets import page_sources, pages
+from program import run
 from rules import beginnings, pour
 from sheets import Puzzle, having, letters, middle, words
 

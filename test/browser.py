@@ -15,6 +15,9 @@ MARGIN = 24
 # The first has the widths of Times. A browser may be left with any of the others.
 FONTS = ["Liberation Serif", "DejaVu Serif", "DejaVu Serif Condensed", "DejaVu Sans", "Liberation Sans"]
 
+# A sheet shrinks this much in a booklet, and so may its smallest text.
+BOOKLET_SCALE = 0.95
+
 
 def skip(reason):
     Path(os.environ["SKIP_FILE"]).write_text(reason)
@@ -60,3 +63,27 @@ def check_layout(texts, scale=1):
     for a, b in itertools.combinations([text["edges"] for text in texts], 2):
         across, down = min(a[2], b[2]) - max(a[0], b[0]), min(a[3], b[3]) - max(a[1], b[1])
         assert across <= 0 or down <= 4, f"the texts at {a} and {b} overlap"
+
+
+def with_style(source, style):
+    return source.replace("</style>", f"{style}</style>")
+
+
+def in_each_font(function, sources):
+    """Yields what this function of paint.js gives for each source, in each font that's installed."""
+    for font in installed_fonts():
+        print(font)
+        style = f'text {{ font-family: "{font}" }}'
+        yield from in_browser(function, [with_style(source, style) for source in sources])
+
+
+def check_sheets_fit(sources):
+    for texts in in_each_font("layOut", sources):
+        check_layout(texts)
+
+
+def check_booklet_fits(source, page_count):
+    for pages in in_each_font("layOutPages", [source]):
+        assert len(pages) == page_count
+        for texts in pages:
+            check_layout(texts, BOOKLET_SCALE)

@@ -1,6 +1,6 @@
 #!/usr/bin/env python3
 """Checks that every line of a sheet fits in its place, whichever font the browser has for it."""
-from browser import check_layout, in_browser, installed_fonts
+from browser import check_sheets_fit
 from sheets import Puzzle, having, parse, save
 
 # Between them these use every surname, and tell of every keepsake. Easy 22 has the longest line of a
@@ -11,7 +11,6 @@ SEEDS = {
     "hard": [*range(1, 8), 23, 96, 2**64 - 1],
 }
 
-fonts = installed_fonts()
 sources, surnames, memories = [], set(), set()
 for grade, seeds in SEEDS.items():
     for seed in seeds:
@@ -24,8 +23,4 @@ for grade, seeds in SEEDS.items():
 assert len(memories) == 24, f"only {len(memories)} keepsakes are in a story"
 assert len(surnames) == 60, f"only {len(surnames)} surnames are on a sheet"
 
-for font in fonts:
-    print(font)
-    style = f'text {{ font-family: "{font}" }}</style>'
-    for texts in in_browser("layOut", [source.replace("</style>", style) for source in sources]):
-        check_layout(texts)
+check_sheets_fit(sources)

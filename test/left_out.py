@@ -5,7 +5,7 @@ import re
 import xml.etree.ElementTree as tree
 
 from booklets import pages
-from browser import check_layout, in_browser, installed_fonts
+from browser import check_booklet_fits, check_sheets_fit
 from program import run
 from sheets import having, parse, save, sheets, words
 
@@ -112,11 +112,5 @@ for grade in ["easy", "medium", "hard"]:
 
 # The spares' words and the sign fit, and so does the longest line of options.
 longest = run("--booklet", "10,10,10", "--seed", 2**64 - 30, "--without", "weathercock")
-cover = longest[:longest.index("</section>")]
-for font in installed_fonts():
-    print(font)
-    style = f'text {{ font-family: "{font}" }}</style>'
-    for texts in in_browser("layOut", [svg.replace("</style>", style) for svg in singles]):
-        check_layout(texts)
-    [[texts]] = in_browser("layOutPages", [cover.replace("</style>", style)])
-    check_layout(texts, scale=0.95)  # as for every page in printed_booklets.py
+check_sheets_fit(singles)
+check_booklet_fits(longest[:longest.index("</section>")], page_count=1)

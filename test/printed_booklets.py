@@ -9,7 +9,7 @@ import zlib
 from pathlib import Path
 
 from booklets import pages
-from browser import check_layout, chromium, in_browser, installed_fonts
+from browser import check_booklet_fits, chromium
 from program import run
 from sheets import words
 
@@ -43,14 +43,7 @@ def check_printing(counts):
 
 def check_text():
     # The largest seeds have the longest lines, and twenty puzzles fill a page of hints.
-    html = run("--booklet", "6,10,4", "--seed", 2**64 - 20)
-    for font in installed_fonts():
-        print(font)
-        [book] = in_browser("layOutPages", [html.replace("</style>", f'text {{ font-family: "{font}" }}</style>')])
-        assert len(book) == 47
-        for texts in book:
-            # A sheet may shrink a little in a booklet, and so may its smallest text.
-            check_layout(texts, scale=0.95)
+    check_booklet_fits(run("--booklet", "6,10,4", "--seed", 2**64 - 20), page_count=47)
 
 
 check_printing(sys.argv[1] if sys.argv[1:] else "1,1,1")

@@ -5,7 +5,7 @@ It takes the number of seeds to try for each grade.
 """
 import sys
 
-from browser import check_layout, in_browser
+from browser import check_layout, in_browser, with_style
 from sheets import Puzzle, having, letters, middle, parse, save
 
 WHITE = "#ffffff"
@@ -58,10 +58,7 @@ def check_sheets(grade, seeds, style=""):
         names = [f"{grade} {seed} puzzle", f"{grade} {seed} answer"]
         cases += zip(names, sources, expected_colors(*parse(sources)))
 
-    jobs = [
-        {"source": source.replace("</style>", f"{style}</style>"), "points": [at for at, _ in colors]}
-        for _, source, colors in cases
-    ]
+    jobs = [{"source": with_style(source, style), "points": [at for at, _ in colors]} for _, source, colors in cases]
     for (name, _, colors), result in zip(cases, in_browser("measure", jobs), strict=True):
         print(name, style)
         check_layout(result["texts"])

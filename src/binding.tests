@@ -57,7 +57,7 @@ test "only a puzzle or an answer shows any of the 24 keepsakes" (seed: u32, left
     content = book.pagination().page(number)
     if content is :puzzle(_) | :answer(_) { continue }
     svg = drawing(book, content).into_text()
-    expect keepsakes.usual.filter(keepsake => shows(svg, keepsake)) == []
+    expect keepsakes.originals.filter(keepsake => shows(svg, keepsake)) == []
   }
 }
 

@@ -18,7 +18,7 @@ table outline(keepsake: Keepsake) -> Str {
   :anvil       => "M0 10h7v-1h17v4q-7 1 -7 5l4 4v2h-14v-2l4 -4q0 -3 -3 -3q-6 -1 -8 -5z"
   :pot         => "M4 10h16q5 12 -8 12t-8 -12zM3 8h18v2h-18zM7 21l-1 3M17 21l1 3M9 6q-2 -2 0 -4M15 6q-2 -2 0 -4"
   :helmet      => "M4 20c0 -16 16 -16 16 0zM0 20h24q-12 7 -24 0zM11 8l1 -5l1 5zM12 8v12"
-  :tub         => "M2 13h20q0 9 -6 9h-8q-6 0 -6 -9zM0 11h24v2h-24zM6 21.5l-2 2.5M18 21.5l2 2.5M19 11v-6l-3 -1v3v-3l3 1"
+  :bathtub     => "M2 13h20q0 9 -6 9h-8q-6 0 -6 -9zM0 11h24v2h-24zM6 21.5l-2 2.5M18 21.5l2 2.5M19 11v-6l-3 -1v3v-3l3 1"
   :wheel       => "M1 13a11 11 0 1 1 22 0a11 11 0 1 1 -22 0M3.5 13a8.5 8.5 0 1 0 17 0a8.5 8.5 0 1 0 -17 0M12 4.5v17M3.5 13h17M6 7l12 12M18 7l-12 12"
   :gate        => "M2 5h2v19h-2zM20 5h2v19h-2zM4 10h16M4 21h16M8 5v18M12 2v21M16 5v18M4 21l16 -11"
   :plow        => "M1 5l9 14M5 4l7 12M7 13l16 -1M10 16q5 -1 6 3l6 5h-13zM19 12v5"

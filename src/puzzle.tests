@@ -88,7 +88,7 @@ test "medium puzzle 1 is the one that has always been printed" {
     Marlbridge, poured DGHCFBEA
     Alder at 0: weathercock, 6
     Birch at 1: stove, 11
-    Crane at 2: tub, 8
+    Crane at 2: bathtub, 8
     Dewhurst at 3: anvil, 7
     Ellery at 4: pump, 10
     Farrow at 6: plow, 9

@@ -1,7 +1,7 @@
 // A seeded town: its mould, and the households that wait at the spouts.
 import random
 import ./casting { Gift }
-import ./keepsakes { Keepsake, Unwanted, usual }
+import ./keepsakes { Keepsake, Unwanted, originals }
 import ./mould { Mould }
 
 pub data Household { surname: Text, keepsake: Keepsake, spout: Size }
@@ -36,11 +36,11 @@ fn pick(edit rng: random.Rng, words: [Text]) -> Text { words[rng.below(words.siz
 // Draws moulds and keepsakes until the iron happens to fill the mould exactly. That way a keepsake
 // is worth the same on every sheet.
 fn choose_iron(edit rng: random.Rng, count: HouseholdCount) -> (Mould, List<Keepsake>) {
-  claim every keepsake in result.1 { usual.has(keepsake) }
+  claim every keepsake in result.1 { not keepsake.is_spare }
 
   loop {
     mould = Mould.choose(edit rng)
-    keepsakes = rng.sample(usual, count)
+    keepsakes = rng.sample(originals, count)
     if mould.columns() >= count and keepsakes.sum(each => each.blocks) == mould.widths.sum() {
       return (mould, keepsakes)
     }
@@ -85,9 +85,7 @@ pub fn Town.has(self, keepsake: Keepsake) -> Bool {
   @households.any(household => household.keepsake == keepsake)
 }
 
-pub fn Town.has_spare(self) -> Bool {
-  @households.any(household => not usual.has(household.keepsake))
-}
+pub fn Town.has_spare(self) -> Bool { @households.any(household => household.keepsake.is_spare) }
 
 // The same town, but whoever had the unwanted keepsake brings a spare.
 pub fn Town.without(self, left_out: Unwanted?) -> Town {

@@ -18,7 +18,7 @@ test "seeds give the towns that they always have, and these use every name and k
   }
 
   expect surnames.all(names => names.all(name => seen.has(name)))
-  expect usual.size == 24 and usual.all(keepsake => seen.has(keepsake.description))
+  expect originals.size == 24 and originals.all(keepsake => seen.has(keepsake.description))
   expect town_starts.all(start => town_ends.any(end => seen.has(start + end)))
   expect town_ends.all(end => town_starts.any(start => seen.has(start + end)))
   expect checksum == 3654791555

@@ -23,7 +23,7 @@ test "a booklet's puzzle and answer both have the spare in a keepsake's place" {
     (1, Unwanted.sled),
     (1, Unwanted.plow),
   )
-  (keepsake, spare) = (unwanted.keepsake, unwanted.spare)
+  (keepsake, spare) = (unwanted.keepsake(), unwanted.keepsake().spare())
   counts = Counts { easy: 1, medium: 0, hard: 0 }
   usual = document(Booklet.generate(counts, u64(seed)))
   spared = document(Booklet.generate(counts, u64(seed), unwanted))
@@ -71,7 +71,7 @@ test "just the sheets that lost a keepsake bear the sign, which is always the sa
   for number in 1..=usual.pagination().last_page() {
     content = usual.pagination().page(number)
     (before, after) = (drawing(usual, content).into_text(), drawing(spared, content).into_text())
-    signs = if shows(before, unwanted.keepsake) { 1 } else { 0 }
+    signs = if shows(before, unwanted.keepsake()) { 1 } else { 0 }
     expect before.count("changed") == 0 and after.count("changed") == signs
     expect after.count(" · easy · one keepsake changed</text>") == signs
   }

@@ -55,7 +55,7 @@ pub type Booklet {
 
   // Nobody in any puzzle brings the keepsake that's left out.
   claim if @left_out is some(unwanted) {
-    every puzzle in @puzzles { not puzzle.town.has(unwanted.keepsake) }
+    every puzzle in @puzzles { not puzzle.town.has(unwanted.keepsake()) }
   }
 
 pub fn Booklet.generate(counts: Counts, seed: u64, left_out: Unwanted? = none) -> Booklet {

@@ -17,7 +17,7 @@ pub const village = Town {
 }
 
 // Every booklet has this town, so nobody in it brings a keepsake that might have to be left out.
-claim every unwanted: Unwanted { not village.has(unwanted.keepsake) }
+claim every unwanted: Unwanted { not village.has(unwanted.keepsake()) }
 
 pub const marks: List<Mark> = [
   Mark { block: Block { row: 1, column: 3 }, household: 0 },

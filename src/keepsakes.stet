@@ -48,41 +48,55 @@ pub table Keepsake | is_spare: Bool | blocks: Size | theme: Theme | noun: Str | 
 // seed gives.
 pub const originals: List<Keepsake> = Keepsake.all.filter(keepsake => not keepsake.is_spare)
 
-// The keepsakes that can be left out, by the names that --without takes.
-pub table Unwanted | keepsake: Keepsake | spare: Keepsake {
-  anchor           | :anchor            | :fountain
-  anvil            | :anvil             | :birdcage
-  bathtub          | :bathtub           | :mailbox
-  bedstead         | :bedstead          | :strongbox
-  bench            | :bench             | :sundial
-  cot              | :cot               | :flatiron
-  gate             | :gate              | :signpost
-  helmet           | :helmet            | :birdcage
-  hoop             | :hoop              | :candlestick
-  horseshoe        | :horseshoe         | :trowel
-  kettle           | :kettle            | :candlestick
-  key              | :key               | :trowel
-  knocker          | :knocker           | :trowel
-  lantern          | :lantern           | :scales
-  pan              | :pan               | :candlestick
-  plow             | :plow              | :signpost
-  pot              | :pot               | :birdcage
-  pump             | :pump              | :sundial
-  shears           | :shears            | :flatiron
-  skates           | :skates            | :flatiron
-  sled             | :sled              | :scales
-  stove            | :stove             | :fountain
-  weathercock      | :weathercock       | :scales
-  wheel            | :wheel             | :mailbox
+// The names that --without takes. They're those of the originals, but --help and the error for a
+// wrong name list a type's cases as they come, and so these are in alphabetical order.
+pub type Unwanted =
+  | anchor
+  | anvil
+  | bathtub
+  | bedstead
+  | bench
+  | cot
+  | gate
+  | helmet
+  | hoop
+  | horseshoe
+  | kettle
+  | key
+  | knocker
+  | lantern
+  | pan
+  | plow
+  | pot
+  | pump
+  | shears
+  | skates
+  | sled
+  | stove
+  | weathercock
+  | wheel
+
+pub fn Unwanted.keepsake(self) -> Keepsake {
+  claim never panics
+
+  Keepsake.from_name(@name) else panic("a keepsake has this name")
+}
+
+// The spare of the same worth.
+pub fn Keepsake.spare(self) -> Keepsake {
+  claim never panics
+
+  Keepsake.all.first_where(other => other.is_spare and other.blocks == @blocks)
+    else panic("there's a spare of each worth")
 }
 
 // The keepsake that a household brings, once the unwanted one is left out.
 pub fn Keepsake.without(self, unwanted: Unwanted) -> Keepsake {
-  claim result != unwanted.keepsake
+  claim result != unwanted.keepsake()
   claim result.blocks == @blocks
-  claim if self != unwanted.keepsake { result == self }
+  claim if self != unwanted.keepsake() { result == self }
 
-  if self == unwanted.keepsake { unwanted.spare } else { self }
+  if self == unwanted.keepsake() { @spare() } else { self }
 }
 
 test "the spec's two keepsakes are worth what it says" {
@@ -96,17 +110,18 @@ test "there's one spare of each worth" {
 }
 
 test "each original keepsake is left out by its own name, and a spare stands in" {
-  expect Set.of(Unwanted.all.map(unwanted => unwanted.keepsake)) == Set.of(originals)
+  expect Set.of(Unwanted.all.map(unwanted => unwanted.keepsake())) == Set.of(originals)
   for unwanted in Unwanted.all {
-    expect unwanted.keepsake.noun.ends_with(unwanted.name)
-    expect unwanted.spare.is_spare and unwanted.spare.blocks == unwanted.keepsake.blocks
+    expect unwanted.keepsake().noun.ends_with(unwanted.name)
+    expect unwanted.keepsake().spare().is_spare
+      and unwanted.keepsake().spare().blocks == unwanted.keepsake().blocks
   }
 }
 
 test "no keepsake's words name another that could be left out" {
   for keepsake in Keepsake.all {
     words = "{keepsake.noun} {keepsake.description} {keepsake.memory}"
-    for other in Unwanted.all.filter(unwanted => unwanted.keepsake != keepsake) {
+    for other in Unwanted.all.filter(unwanted => unwanted.keepsake() != keepsake) {
       expect not words.contains(other.name)
     }
   }

@@ -89,7 +89,7 @@ pub fn Town.has_spare(self) -> Bool { @households.any(household => household.kee
 
 // The same town, but whoever had the unwanted keepsake brings a spare.
 pub fn Town.without(self, left_out: Unwanted?) -> Town {
-  claim if left_out is some(unwanted) { not result.has(unwanted.keepsake) }
+  claim if left_out is some(unwanted) { not result.has(unwanted.keepsake()) }
 
   // The puzzle can't tell the difference.
   claim result.name == @name and result.mould == @mould and result.gifts() == @gifts()
@@ -97,14 +97,14 @@ pub fn Town.without(self, left_out: Unwanted?) -> Town {
 
   // Nobody else's keepsake changes, and nor does a town that never had it.
   claim every at, household in @households {
-    if left_out?.keepsake != household.keepsake { result.households[at] == household }
+    if left_out?.keepsake() != household.keepsake { result.households[at] == household }
   }
 
-  claim if not (left_out is some(unwanted) and @has(unwanted.keepsake)) { result == self }
+  claim if not (left_out is some(unwanted) and @has(unwanted.keepsake())) { result == self }
 
   // A spare comes in just when a keepsake goes out.
   claim if not @has_spare() {
-    result.has_spare() == (left_out is some(unwanted) and @has(unwanted.keepsake))
+    result.has_spare() == (left_out is some(unwanted) and @has(unwanted.keepsake()))
   }
 
   unwanted = left_out else return self

@@ -33,7 +33,7 @@ test "with a keepsake left out, each household still has one of its own" (
   for unwanted in Unwanted.all {
     spared = town.without(unwanted)
     expect Set.of(spared.households.map(each => each.keepsake)).size == count
-    expect not spared.has(unwanted.keepsake) and spared.gifts() == town.gifts()
-    expect (spared == town) == not town.has(unwanted.keepsake)
+    expect not spared.has(unwanted.keepsake()) and spared.gifts() == town.gifts()
+    expect (spared == town) == not town.has(unwanted.keepsake())
   }
 }

@@ -3,7 +3,8 @@ import server/scenarios {
   CommandResult, count_files_containing, read_file, run_command, start_command, write_file,
 }
 
-fn with_tool(scene: fn()) { scenarios.run(main, autostart: false, scene) }
+// Other modules' tests use this too.
+pub fn with_tool(scene: fn()) { scenarios.run(main, autostart: false, scene) }
 
 test "it prints a sheet of the grade and seed that were asked for" with scenarios {
   with_tool(() => {
@@ -28,19 +29,9 @@ test "a random puzzle can be printed again from the number on its sheet" with sc
   })
 }
 
-test "a wrong option is refused" with scenarios {
-  arguments = each("--grade fiendish", "--seed -1", "--seed 18446744073709551616", "--seed x", "x")
-  with_tool(() => {
-    refused = run_command(arguments)
-    expect refused.exit_code == 2 and refused.stdout == "" and refused.stderr != ""
-  })
-}
-
-test "an answer is only printed for a puzzle that's named" with scenarios {
+test "--answer prints the answer sheet" with scenarios {
   with_tool(() => {
     expect run_command("--answer -g easy -s 7").stdout.contains("the answer to No. 7")
-    refused = run_command("--answer")
-    expect refused.exit_code == 2 and refused.stderr.contains("--answer needs the puzzle's --seed")
   })
 }
 
@@ -67,15 +58,6 @@ test "--out saves the same two sheets that would be printed" with scenarios {
       == CommandResult { stdout: "easy-7-puzzle.svg\neasy-7-answer.svg\n" }
     expect read_file("sheets/easy-7-puzzle.svg") == run_command("-g easy -s 7").stdout
     expect read_file("sheets/easy-7-answer.svg") == run_command("-g easy -s 7 -a").stdout
-    expect run_command("-s 7 -a --out sheets").exit_code == 2
-  })
-}
-
-test "--answer is refused beside --out, and nothing is saved" with scenarios {
-  with_tool(() => {
-    refused = run_command("--seed 7 --answer --out sheets")
-    expect refused.exit_code == 2 and refused.stdout == "" and refused.stderr.contains("--answer")
-    expect count_files_containing("<svg") == 0
   })
 }
 
@@ -163,31 +145,6 @@ test "a booklet may end on the largest seed" with scenarios {
 
         """,
     }
-  })
-}
-
-test "a wrong booklet is refused by name, and nothing is saved" with scenarios {
-  arguments = each(
-    "1,1,0 --seed 18446744073709551615",
-    "1,1,0 --seed 18446744073709551615 --out books",
-    "30,30,1 --seed 7",
-    "0,0,0 --out books",
-    "1,2",
-    "-1,2,3",
-    "2,1,1 --seed 7 --grade medium",
-    "2,1,1 -g easy --out books",
-    "2,1,1 --grade fiendish",
-    "2,1,1 -g fiendish",
-    "1,0,0 -s 18446744073709551616",
-    "1,0,0 --seed 18446744073709551616",
-    "2,1,1 --answer",
-    "2,1,1 --answer --seed 7 --out books",
-  )
-
-  with_tool(() => {
-    refused = run_command("--booklet {arguments}")
-    expect refused.exit_code == 2 and refused.stdout == "" and refused.stderr.contains("--booklet")
-    expect count_files_containing("<svg") == 0
   })
 }
 
@@ -281,50 +238,6 @@ test "leaving the cot out of a saved booklet doesn't bring the anvil" with scena
   })
 }
 
-test "a wrong or repeated --without is refused by name, and nothing is saved" with scenarios {
-  arguments = each(
-    "--seed 7 --without piano",
-    "--booklet 1,0,0 --seed 7 --without anvil,cot --out books",
-    "--seed 7 --grade easy --without anvil --without cot",
-    "--without anvil --without=anvil --out sheets",
-    "--booklet 1,0,0 --without anvil --without cot --out books",
-    "--without piano --without anvil",
-    "--without Anvil --out sheets",
-    "--without tub",
-    "--seed 7 --without tub",
-    "--seed 7 --without anvil --without=anvil",
-    "--without trowel",
-    "--booklet 1,0,0 --seed 7 --without birdcage --out books",
-    "--without=",
-    "--without",
-    "--without --out sheets",
-  )
-
-  with_tool(() => {
-    refused = run_command(arguments)
-    expect refused.exit_code == 2 and refused.stdout == "" and refused.stderr.contains("--without")
-    expect count_files_containing("<svg") == 0
-  })
-}
-
-test "--without changes no other error, and other options may still be repeated" with scenarios {
-  with_tool(() => {
-    refused = run_command("--answer --without anvil")
-    expect refused.exit_code == 2 and refused.stdout == "" and refused.stderr.contains("--seed")
-    expect refused == run_command("--answer")
-    expect run_command("-g easy -s 1 -s 7 --without anvil").stdout.contains("No. 7 · easy")
-  })
-}
-
-test "--help gives the names that --without takes" with scenarios {
-  names =
-    "anchor, anvil, bathtub, bedstead, bench, cot, gate, helmet, hoop, horseshoe, kettle, key, "
-      + "knocker, lantern, pan, plow, pot, pump, shears, skates, sled, stove, weathercock, wheel"
-  with_tool(() => {
-    expect run_command("--help").stdout.contains("(one of {names})\n")
-  })
-}
-
 test "--out makes nested folders, and names the sheets by the seed's last value" with scenarios {
   set_time_limit(120s)
   with_tool(() => {
@@ -349,24 +262,5 @@ test "a booklet's name has its counts without leading zeros" with scenarios {
     }
 
     expect read_file("books/booklet-0-2-0-5.html") == run_command(options).stdout
-  })
-}
-
-test "a command line with two faults is refused for the first that's checked" with scenarios {
-  (arguments, reason) = each(
-    ("--help --without anvil --without cot", "--without leaves out one keepsake, so give it once"),
-    ("--booklet 1,0,0 -g x -s x", "--booklet needs a --seed from 0 to 2^64 - 1"),
-    ("--booklet 1,0,0 -a -g x", "--booklet sets the grades, so leave out --grade"),
-    ("--booklet 1,0,0 -a -g easy", "--booklet has the answers too, so leave out --answer"),
-    (
-      "--booklet 2,0,0 -s {u64.max_value()} -g easy",
-      "--booklet sets the grades, so leave out --grade",
-    ),
-    ("--answer --out sheets", "--answer needs the puzzle's --seed"),
-  )
-
-  with_tool(() => {
-    expect run_command(arguments)
-      == CommandResult { exit_code: 2, stderr: "whose-iron: {reason} (see --help)\n" }
   })
 }

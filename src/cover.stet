@@ -2,15 +2,13 @@
 import markup
 import random
 import ./booklet { Booklet }
-import ./card
-import ./figures
 import ./how_to_play
 import ./layout { Layout, mouth }
 import ./page { Pencil, center, page_height, page_width, text, title }
 import ./pagination { Part, how_to_play_page }
 import ./profile
 import ./puzzle { Grade }
-import ./section
+import ./scene
 import ./town { Town }
 
 // This town only poses for the picture. It has no marks and no order, so it spoils no puzzle.
@@ -42,15 +40,7 @@ fn picture() -> Html {
   var rng = random.new(posing_seed)
   posing = Town.choose(edit rng, 10)
   layout = Layout(posing.mould)
-  parts = [
-    card.setting(),
-    card.hung_bell,
-    card.mould(layout),
-    section.spouts(layout, posing),
-    figures.at_spouts(layout, posing, :cheering),
-    strata(layout),
-  ]
-
+  parts = [scene.drawing(layout, posing, :cheering), strata(layout)]
   "<g transform='translate(42 118) scale(.9)'>\n{Html.join(parts)}</g>\n"
 }
 

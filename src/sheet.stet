@@ -2,12 +2,12 @@
 import markup
 import ./card
 import ./deduction { Mark, Step }
-import ./figures
 import ./icons
 import ./layout { Layout }
 import ./neighbors
 import ./page { center, margin, page_width, pencil, text, title }
 import ./puzzle { Grade, Puzzle }
+import ./scene
 import ./section
 import ./town { Household, Town }
 
@@ -86,10 +86,7 @@ fn order_boxes(count: Size) -> Html {
 // This isn't given the answer, so it can't give it away.
 pub fn puzzle_sheet(town: Town, marks: [Mark], grade: Grade, seed: u64) -> Sheet {
   layout = Layout(town.mould)
-  var svg = card.setting()
-  svg.add(card.mould(layout))
-  svg.add(section.spouts(layout, town))
-  svg.add(figures.at_spouts(layout, town, :waiting))
+  var svg = scene.drawing(layout, town, :waiting)
   svg.add(section.empty_blocks(layout))
   svg.add(section.marked_blocks(layout, town, marks))
   svg.add(card.shade_on_blocks(layout))
@@ -161,11 +158,7 @@ fn story(solved: Puzzle) -> Html {
 pub fn answer_sheet(solved: Puzzle, seed: u64) -> Sheet {
   town = solved.town
   layout = Layout(town.mould)
-  var svg = card.setting()
-  svg.add(card.hung_bell)
-  svg.add(card.mould(layout))
-  svg.add(section.spouts(layout, town))
-  svg.add(figures.at_spouts(layout, town, :cheering))
+  var svg = scene.drawing(layout, town, :cheering)
   svg.add(section.filled_blocks(layout, town, solved.marks, solved.steps))
   svg.add(text(center, 739, "key small quiet middle", "The rings are the puzzle’s marks."))
   svg.add(story(solved))

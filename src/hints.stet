@@ -4,7 +4,7 @@ import ./booklet { Booklet }
 import ./page { margin, page_width, text }
 import ./pagination { Part, Span }
 import ./puzzle { Grade, Puzzle }
-import ./sheet
+import ./roster
 import ./town { Town }
 
 pub table Hint | part: Part    | subtitle: Str {
@@ -33,7 +33,7 @@ fn row(y: Int, grade: Grade, seed: u64, town: Town, households: [Size]) -> Html 
   svg.add(text(margin, y + 39, "", "No. {seed}"))
   for turn, at in households {
     x = margin + 196 + turn * 112
-    svg.add(sheet.badge(x, y + 12, at, town.households[at]))
+    svg.add(roster.badge(x, y + 12, at, town.households[at]))
     svg.add(text(x + 31, y + 30, "small", town.households[at].surname))
   }
 

@@ -4,8 +4,8 @@ import ./example { marks, village }
 import ./figures
 import ./layout { Layout, mouth }
 import ./page { center, margin, page_width, text }
+import ./roster
 import ./section
-import ./sheet
 
 pub const title = "How to play"
 
@@ -125,7 +125,7 @@ fn setting() -> Html {
   left = margin + picture_width + 18
   for at, line in rules { svg.add(text(left, 150 + at * 21, "", line)) }
   for at, household in village.households {
-    svg.add(sheet.roster_entry(left, 248 + at * 43, page_width - margin - left, at, household))
+    svg.add(roster.entry(left, 248 + at * 43, page_width - margin - left, at, household))
   }
 
   "<g class='setting'>\n{svg}</g>\n"

@@ -2,14 +2,14 @@
 import markup
 import ./card
 import ./deduction { Mark, Step }
-import ./icons
 import ./layout { Layout }
 import ./neighbors
-import ./page { center, margin, page_width, pencil, text, title }
+import ./page { center, margin, page_width, text, title }
 import ./puzzle { Grade, Puzzle }
+import ./roster
 import ./scene
 import ./section
-import ./town { Household, Town }
+import ./town { Town }
 
 // A sheet, which may be printed alone or bound in a booklet.
 pub type Sheet { name: Text, heading: Html, body: Html }
@@ -37,34 +37,14 @@ fn heading(opening: Str, town: Town, grade: Grade, seed: u64) -> Html {
   page.heading(title, "{opening} {town.name} · No. {seed} · {grade.name}{sign}")
 }
 
-// A household's letter on a square of its color.
-pub fn badge(x: Int, y: Int, at: Size, household: Household) -> Html {
-  color = pencil(at)
-  letter = text(x + 13, y + 18, "bold middle", household.initial())
-  "<rect x='{x}' y='{y}' width='26' height='26' rx='3' fill='{color.tint}' stroke='{color.line}' stroke-width='.8'/>\n{letter}"
-}
-
-pub fn roster_entry(x: Int, y: Int, width: Int, at: Size, household: Household) -> Html {
-  lines = [
-    badge(x, y + 7, at, household),
-    icons.icon(household.keepsake, x + 36, y + 5, 1.2),
-    text(x + 76, y + 17, "bold", household.surname),
-    text(x + 76, y + 33, "italic", household.keepsake.description),
-    text(x + width, y + 17, "bold end", "{household.keepsake.blocks} blocks"),
-    text(x + width, y + 33, "small quiet end", pencil(at).label),
-  ]
-
-  "<g class='household'>\n{Html.join(lines)}<path class='rule' d='M{x} {y + 41} h{width}'/></g>\n"
-}
-
-// Lists the households and their gifts in two columns.
-fn roster(town: Town) -> Html {
+// Lists the households and their gifts.
+fn two_column_roster(town: Town) -> Html {
   (gutter, rows) = (44, town.households.size.ceil_div(2))
   width = (page_width - 2 * margin - gutter) / 2
   var svg: Html = ""
   for at, household in town.households {
     (x, y) = (margin + at / rows * (width + gutter), 840 + (5 - rows) * 14 + at % rows * 43)
-    svg.add(roster_entry(x, y, width, at, household))
+    svg.add(roster.entry(x, y, width, at, household))
   }
 
   svg
@@ -94,7 +74,7 @@ pub fn puzzle_sheet(town: Town, marks: [Mark], grade: Grade, seed: u64) -> Sheet
   hint =
     "Start at the bottom. A gift must cover all its own letters and nobody else’s. {advice(grade)}"
   svg.add(text(center, 819, "italic quiet middle", hint))
-  svg.add(roster(town))
+  svg.add(two_column_roster(town))
   svg.add(order_boxes(town.households.size))
   Sheet {
     name: "{title}, No. {seed}",
@@ -131,7 +111,7 @@ fn pouring_order(town: Town, steps: [Step]) -> Html {
     why = if turn + 1 == steps.size { "The last gift fills the mould." } else { reason(town, step) }
     lines = [
       text(margin + 18, y + 18, "quiet end", "{turn + 1}"),
-      badge(margin + 28, y, step.gift.household, household),
+      roster.badge(margin + 28, y, step.gift.household, household),
       text(margin + 64, y + 18, "bold", household.surname),
       text(margin + 164, y + 18, "italic", household.keepsake.description),
       text(center + 38, y + 18, "small end", "{step.gift.size} blocks"),

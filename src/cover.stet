@@ -9,7 +9,7 @@ import ./pagination { Part, how_to_play_page }
 import ./profile
 import ./puzzle { Grade }
 import ./scene
-import ./town { Town }
+import ./town { Town, max_households }
 
 // This town only poses for the picture. It has no marks and no order, so it spoils no puzzle.
 const posing_seed = 4
@@ -38,7 +38,7 @@ fn strata(layout: Layout) -> Html {
 
 fn picture() -> Html {
   var rng = random.new(posing_seed)
-  posing = Town.choose(edit rng, 10)
+  posing = Town.choose(edit rng, max_households)
   layout = Layout(posing.mould)
   parts = [scene.drawing(layout, posing, :cheering), strata(layout)]
   "<g transform='translate(42 118) scale(.9)'>\n{Html.join(parts)}</g>\n"

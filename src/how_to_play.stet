@@ -2,7 +2,7 @@
 import markup
 import ./example { marks, village }
 import ./figures
-import ./layout { Layout, mouth }
+import ./layout { Layout, foot, mouth }
 import ./page { center, margin, page_width, text }
 import ./roster
 import ./section
@@ -110,7 +110,7 @@ const small = Layout {
 fn picture(x: Int, y: Int, content: Html) -> Html {
   """
     <g transform="translate({x - small.left} {y - small.top})">
-    <path class="card" d="M{small.left} {small.top} H{small.right} V{mouth + 40} H{small.left}z" style="fill:#f3f1eb"/>
+    <path class="card" d="M{small.left} {small.top} H{small.right} V{foot} H{small.left}z" style="fill:#f3f1eb"/>
     {section.spouts(small, village)}{section.empty_blocks(small)}{content}</g>
 
     """

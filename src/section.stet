@@ -58,7 +58,9 @@ pub fn filled_blocks(layout: Layout, town: Town, marks: [Mark], steps: [Step]) -
 }
 
 // Shades in one gift, and numbers its blocks in the order that they fill. A marked one is left
-// clear for its ring.
+// clear for its ring. The style `poured`, in art/booklet.html, has to look like `iron`, in
+// art/style.svg. Both files go into a booklet as they are, so joining the two would change its
+// bytes.
 pub fn numbered_blocks(layout: Layout, marks: [Mark], household: Size, filled: [Block]) -> Html {
   var svg: Html = ""
   for at, block in filled {

@@ -9,7 +9,7 @@ import ./puzzle { Grade, Puzzle }
 import ./roster
 import ./scene
 import ./section
-import ./town { Town }
+import ./town { Town, max_households }
 
 // A sheet, which may be printed alone or bound in a booklet.
 pub type Sheet { name: Text, heading: Html, body: Html }
@@ -41,9 +41,12 @@ fn heading(opening: Str, town: Town, grade: Grade, seed: u64) -> Html {
 fn two_column_roster(town: Town) -> Html {
   (gutter, rows) = (44, town.households.size.ceil_div(2))
   width = (page_width - 2 * margin - gutter) / 2
+
+  // A shorter list starts lower.
+  top = 840 + (max_households.ceil_div(2) - rows) * 14
   var svg: Html = ""
   for at, household in town.households {
-    (x, y) = (margin + at / rows * (width + gutter), 840 + (5 - rows) * 14 + at % rows * 43)
+    (x, y) = (margin + at / rows * (width + gutter), top + at % rows * 43)
     svg.add(roster.entry(x, y, width, at, household))
   }
 
@@ -104,9 +107,11 @@ fn reason(town: Town, step: Step) -> Text {
 }
 
 fn pouring_order(town: Town, steps: [Step]) -> Html {
+  // A shorter list starts lower.
+  top = 842 + (max_households - steps.size) * 8
   var svg: Html = ""
   for turn, step in steps {
-    y = 842 + (10 - steps.size) * 8 + turn * 31
+    y = top + turn * 31
     household = town.households[step.gift.household]
     why = if turn + 1 == steps.size { "The last gift fills the mould." } else { reason(town, step) }
     lines = [

@@ -9,7 +9,9 @@ pub data Household { surname: Text, keepsake: Keepsake, spout: Size }
 // The households are in the order of their spouts, and their initials run A, B, C from the left.
 pub data Town { name: Text, mould: Mould, households: List<Household> }
 
-pub type HouseholdCount = Int where 6 <= it <= 10
+pub const max_households = 10
+
+pub type HouseholdCount = Int where 6 <= it <= max_households
 
 const surnames: List<List<Text>> = [
   ["Abbot", "Alder", "Ashby", "Amory", "Arkwright", "Applegate"],

@@ -77,6 +77,18 @@ fn is_fair(start: Casting, marks: [Mark], grade: Grade) -> Bool {
   steps.all(step => step.false_starts.size <= max_false_starts)
 }
 
+// Tries the puzzle without each mark in turn, and keeps those that it can't do without.
+//
+// It walks backwards, and puts a needed mark on the end, so that the marks that are still to be
+// tried don't move. Keep that order. Another would keep different marks, or draw them in a
+// different order, and sheets that are already printed have to match their answers.
+fn rub_out_needless(start: Casting, edit marks: List<Mark>, grade: Grade) {
+  for at in reverse 0..marks.size {
+    mark = marks.remove(at)
+    if not is_fair(start, marks, grade) { marks.push(mark) }
+  }
+}
+
 // Returns none if this town and order don't make a puzzle of the grade.
 fn attempt(edit rng: random.Rng, grade: Grade) -> Puzzle? {
   claim if result is some(puzzle) { puzzle.grade == grade and not puzzle.town.has_spare() }
@@ -90,10 +102,7 @@ fn attempt(edit rng: random.Rng, grade: Grade) -> Puzzle? {
   // Two gifts may land in the same places whichever goes first, and then no marks are enough.
   if not is_fair(start, marks, grade) { return none }
   rng.shuffle(edit marks)
-  for at in reverse 0..marks.size {
-    mark = marks.remove(at)
-    if not is_fair(start, marks, grade) { marks.push(mark) }
-  }
+  rub_out_needless(start, edit marks, grade)
 
   steps = solve(start, marks, grade.foresight) else panic("the marks that are left are enough")
   if marks.size > grade.max_marks { return none }

@@ -54,23 +54,27 @@ pub fn story(left: Household, right: Household) -> List<Text> {
 
 // What becomes of two keepsakes that lie side by side. Their order doesn't matter.
 fn epilogue(a: Theme, b: Theme) -> Str {
-  if Int(a) <= Int(b) { ordered_epilogue(a, b) } else { ordered_epilogue(b, a) }
-}
-
-table ordered_epilogue(first: Theme, second: Theme) -> Str {
-  :work      | :work      => "At last they both have Sundays off, and they spend them ringing."
-  :work      | :childhood => "One will wake the town, and the other will ask for five more minutes."
-  :work      | :home      => "Together they will call everyone in for supper."
-  :work      | :love      => "Neither ever knew when to give up."
-  :work      | :mischief  => "One will keep the hours, and the other will add a thirteenth."
-  :childhood | :childhood => "Nobody will ever tell them to be quiet again."
-  :childhood | :home      => "On still evenings, that side of the bell sounds like being called indoors."
-  :childhood | :love      => "They will ring for weddings, and in due course for christenings."
-  :childhood | :mischief  => "The bishop has been warned."
-  :home      | :home      => "People say that side of the bell is always a little warm."
-  :home      | :love      => "Anyone who is lost in the fog can walk towards that note."
-  :home      | :mischief  => "The two families have not spoken in years, and now they ring as one."
-  :love      | :love      => "That side of the bell holds its note a little longer than it needs to."
-  :love      | :mischief  => "That may be why the bell seems to laugh at weddings."
-  _          | _          => "If the bell is ever a little flat, you will know where to look."
+  match (a, b) {
+    (:work, :work) => "At last they both have Sundays off, and they spend them ringing."
+    (:work, :childhood) | (:childhood, :work) =>
+      "One will wake the town, and the other will ask for five more minutes."
+    (:work, :home) | (:home, :work) => "Together they will call everyone in for supper."
+    (:work, :love) | (:love, :work) => "Neither ever knew when to give up."
+    (:work, :mischief) | (:mischief, :work) =>
+      "One will keep the hours, and the other will add a thirteenth."
+    (:childhood, :childhood) => "Nobody will ever tell them to be quiet again."
+    (:childhood, :home) | (:home, :childhood) =>
+      "On still evenings, that side of the bell sounds like being called indoors."
+    (:childhood, :love) | (:love, :childhood) =>
+      "They will ring for weddings, and in due course for christenings."
+    (:childhood, :mischief) | (:mischief, :childhood) => "The bishop has been warned."
+    (:home, :home) => "People say that side of the bell is always a little warm."
+    (:home, :love) | (:love, :home) => "Anyone who is lost in the fog can walk towards that note."
+    (:home, :mischief) | (:mischief, :home) =>
+      "The two families have not spoken in years, and now they ring as one."
+    (:love, :love) => "That side of the bell holds its note a little longer than it needs to."
+    (:love, :mischief) | (:mischief, :love) =>
+      "That may be why the bell seems to laugh at weddings."
+    (:mischief, :mischief) => "If the bell is ever a little flat, you will know where to look."
+  }
 }

@@ -27,7 +27,7 @@ fn shared_sides(left: [Block], right: [Block]) -> Int {
 
 // Of the pairs that meet in a row, returns the one with the longest border. It's none only if every
 // row holds a single gift.
-pub fn closest(steps: [Step]) -> Neighbors? {
+pub fn pair_with_longest_border(steps: [Step]) -> Neighbors? {
   claim if result is some(pair) { lie_side_by_side(steps, pair) }
 
   var pairs = List<Neighbors>()

@@ -17,12 +17,12 @@ fn steps_in(picture: Str) -> List<Step> {
 }
 
 test "gifts that only lie on top of each other aren't side by side" {
-  expect closest(steps_in("222/111/000")) is none
-  expect closest(steps_in("221/111/000")) == Neighbors { left: 2, right: 1 }
+  expect pair_with_longest_border(steps_in("222/111/000")) is none
+  expect pair_with_longest_border(steps_in("221/111/000")) == Neighbors { left: 2, right: 1 }
 }
 
 test "the pair with the longest border is chosen" {
-  expect closest(steps_in("222/112/011")) == Neighbors { left: 1, right: 2 }
+  expect pair_with_longest_border(steps_in("222/112/011")) == Neighbors { left: 1, right: 2 }
 }
 
 test "the line names both households and their keepsakes" {

@@ -38,7 +38,8 @@ pub fn document(name: Str, content: Html) -> Text {
   svg.xml()
 }
 
-// One line of text. `class` names its styles in art/style.svg.
+// One line of text. `class` names its styles, which are in art/style.svg, or in art/booklet.html if
+// only a booklet uses them. Some classes have no style, and only let the tests find the text.
 pub fn text(x: Int, y: Int, class: Str, words: Str) -> Html {
   "<text class='{class}' x='{x}' y='{y}'>{words}</text>\n"
 }

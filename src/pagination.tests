@@ -1,4 +1,4 @@
-// A plain model, which lays the pages down one after another as the ticket lists them.
+// A plain model, which lays the pages down one after another, as README.md lists them.
 fn model_pages(count: Size) -> List<Page> {
   puzzles = List.filled_by(count, at => at)
   spans = puzzles.chunks(20).map(chunk => Span { start: chunk[0], end: chunk[0] + chunk.size })

@@ -107,7 +107,7 @@ fn attempt(edit rng: random.Rng, grade: Grade) -> Puzzle? {
   steps = solve(start, marks, grade.foresight) else panic("the marks that are left are enough")
   if marks.size > grade.max_marks { return none }
   if steps.count(step => step.foresight == grade.foresight) < min_hardest_steps { return none }
-  Puzzle { town, grade, marks, steps, pair: try neighbors.closest(steps), start }
+  Puzzle { town, grade, marks, steps, pair: try neighbors.pair_with_longest_border(steps), start }
 }
 
 pub fn Puzzle.generate(seed: u64, grade: Grade) -> Puzzle {

@@ -74,9 +74,9 @@ pub fn puzzle_sheet(town: Town, marks: [Mark], grade: Grade, seed: u64) -> Sheet
   svg.add(section.marked_blocks(layout, town, marks))
   svg.add(card.shade_on_blocks(layout))
   for at, line in rules { svg.add(text(center, 754 + at * 20, "middle", line)) }
-  hint =
+  how_to_start =
     "Start at the bottom. A gift must cover all its own letters and nobody else’s. {advice(grade)}"
-  svg.add(text(center, 819, "italic quiet middle", hint))
+  svg.add(text(center, 819, "italic quiet middle", how_to_start))
   svg.add(two_column_roster(town))
   svg.add(order_boxes(town.households.size))
   Sheet {
